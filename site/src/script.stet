@@ -1,0 +1,99 @@
+// A colony's way of writing, and the readings that it allows.
+import ./signs { Sign }
+import ./sounds { Consonant, Sound, Syllable, Vowel, Word, syllables }
+
+pub type Direction = left_to_right | right_to_left
+
+pub type Script {
+  chart: List<Sign>,
+  pub readonly vanishing: List<Vowel>,
+  pub readonly direction: Direction,
+}
+  // Every syllable has a sign, and no two have the same one.
+  claim @chart.size == chart_size
+  claim every later in 0..@chart.size {
+    every earlier in 0..later { @chart[earlier] != @chart[later] }
+  }
+
+// The chart has a row for each consonant and a column for each vowel, and a first one for neither.
+const chart_columns = 5
+const chart_size = 7 * chart_columns
+
+fn place_of(syllable: Syllable) -> Int {
+  row = if syllable.consonant is some(consonant) { Int(consonant) + 1 } else { 0 }
+  column = if syllable.vowel is some(vowel) { Int(vowel) + 1 } else { 0 }
+  row * chart_columns + column
+}
+
+fn syllable_at(place: Int) -> Syllable {
+  Syllable {
+    consonant: Consonant.all.get(place / chart_columns - 1),
+    vowel: Vowel.all.get(place % chart_columns - 1),
+  }
+}
+
+// This is the only way to make a script. It gives none if two syllables would share a sign.
+pub fn Script.checked(
+  sign_for: fn(Syllable) -> Sign,
+  take vanishing: List<Vowel>,
+  direction: Direction,
+) -> Script? {
+  var chart = List<Sign>()
+  for place in 0..chart_size {
+    sign = sign_for(syllable_at(place))
+    if chart.has(sign) { return none }
+    chart.push(sign)
+  }
+
+  Script { chart, vanishing, direction }
+}
+
+pub fn Script.sign(self, syllable: Syllable) -> Sign { @chart[place_of(syllable)] }
+
+// The sounds of a word that get written. A vanishing vowel is lost if it ends the word and follows
+// a consonant.
+pub fn Script.written(self, word: [Sound]) -> Word {
+  match word {
+    [.., :consonant(_), :vowel(vowel)] if @vanishing.has(vowel) => word[..word.size - 1]
+    else => word
+  }
+}
+
+// A word's signs as they lie on the sand, from left to right.
+pub fn Script.spell(self, word: [Sound]) -> List<Sign> {
+  @laid_out(syllables(@written(word)).map(syllable => @sign(syllable)))
+}
+
+// Takes things in the order that they're spoken, and gives them from left to right.
+pub fn Script.laid_out<T: Copy>(self, spoken: [T]) -> List<T> {
+  match @direction {
+    :left_to_right => spoken
+    :right_to_left => spoken.reversed()
+  }
+}
+
+// Whether the script allows these signs to be read as this word.
+pub fn Script.allows(self, shown: [Sign], reading: [Sound]) -> Bool { @spell(reading) == shown }
+
+// Every word that's spelled as this one is, including itself.
+pub fn Script.readings(self, word: [Sound]) -> List<Word> {
+  stem = @written(word)
+  if stem is not [.., :consonant(_)] { return [stem] }
+  [stem] + @vanishing.map(vowel => stem + [Sound.vowel(vowel)])
+}
+
+// Two words look alike only if all that differs is a last vowel that the script lets vanish.
+pub proof fn no_accidents(script: Script, a: [Sound], b: [Sound]) {
+  claim (script.spell(a) == script.spell(b)) == (script.written(a) == script.written(b))
+  claim if script.spell(a) == script.spell(b) and script.vanishing.is_empty() { a == b }
+}
+
+pub proof fn syllables_never_share_a_sign(script: Script, a: Syllable, b: Syllable) {
+  claim (script.sign(a) == script.sign(b)) == (a == b)
+}
+
+pub proof fn readings_are_complete(script: Script, word: [Sound], reading: Word) {
+  claim script.readings(word).has(reading) == script.allows(script.spell(word), reading)
+
+  no_accidents(script, word, reading)
+}
