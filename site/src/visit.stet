@@ -1,0 +1,94 @@
+// One visit to a colony, from the first word that's dictated to the last that's marked.
+import ./colony { Colony }
+import ./exam { Answer, paper_size, words_to_read }
+import ./script { Script }
+import ./sounds { Sound, Word }
+
+pub type Move = dictate(Word) | sit_exam | answer(Answer) | go_on
+
+// The questions are numbered from 0.
+pub type Stage = dictating | reading(Int) | writing | marked(Int) | finished
+
+pub type Visit {
+  pub readonly colony: Colony,
+  pub readonly script: Script,
+  // The colony's name comes first, and costs no patience.
+  pub readonly notebook: List<Word>,
+  // The paper is empty until the exam begins.
+  pub readonly paper: List<Word> = [],
+  pub readonly answers: List<Answer> = [],
+  question: Int = 0,
+}
+  claim 1 <= @notebook.size <= 1 + @colony.species.patience
+  claim @paper.is_empty() or @paper.size == paper_size
+  claim 0 <= @question <= @answers.size <= @question + 1 and @answers.size <= @paper.size
+  // No exam word is in the notebook, or looks like one that is, or looks like another exam word.
+  claim every word in @paper {
+    every seen in @notebook { seen != word and @script.spell(seen) != @script.spell(word) }
+  }
+  claim every later in 0..@paper.size {
+    every earlier in 0..later {
+      @script.spell(@paper[earlier]) != @script.spell(@paper[later])
+    }
+  }
+
+pub fn Visit.new(colony: Colony) -> Visit {
+  Visit { colony, script: colony.script(), notebook: [colony.name()] }
+}
+
+// The same moves always lead to the same visit, so they're all that has to be remembered.
+pub fn Visit.replay(colony: Colony, moves: [Move]) -> Visit {
+  var visit = Visit(colony)
+  for move in moves { visit.play(move) }
+
+  visit
+}
+
+pub fn Visit.stage(self) -> Stage {
+  if @paper.is_empty() { return :dictating }
+  if @question == paper_size { return :finished }
+  if @question < @answers.size { return :marked(@question) }
+  if @question < words_to_read { :reading(@question) } else { :writing }
+}
+
+pub fn Visit.words_left(self) -> Int { @colony.species.patience + 1 - @notebook.size }
+
+pub fn Visit.allows(self, move: Move) -> Bool {
+  match (@stage(), move) {
+    (:dictating, :dictate(word)) => @words_left() > 0 and not @notebook.has(word)
+    (:dictating, :sit_exam) => true
+    (:reading(_), :answer(:reading(_))) => true
+    (:writing, :answer(:writing(_))) => true
+    (:marked(_), :go_on) => true
+    else => false
+  }
+}
+
+// A move that isn't allowed does nothing.
+pub fn Visit.play(edit self, move: Move) {
+  // The script never changes, so a word is spelled the same way for the whole visit.
+  claim identical(@script, old @script)
+
+  // An answer can't be taken back.
+  claim every at, answer in old @answers { @answers.get(at) == answer }
+
+  if not @allows(move) { return }
+  match move {
+    :dictate(word) => @notebook.push(word)
+    :sit_exam => {
+      var rng = @colony.rng(:exam)
+      @paper = exam.set_paper(edit rng, @script, @notebook)
+    }
+    :answer(answer) => @answers.push(answer)
+    :go_on => @question += 1
+  }
+}
+
+pub fn Visit.has_heard(self, sound: Sound) -> Bool { @notebook.any(word => word.has(sound)) }
+
+// Whether each answer so far was right.
+pub fn Visit.marks(self) -> List<Bool> {
+  List.filled_by(@answers.size, at => exam.is_right(@script, @paper[at], @answers[at]))
+}
+
+pub fn Visit.score(self) -> Int { @marks().count(is_right => is_right) }

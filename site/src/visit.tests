@@ -1,0 +1,61 @@
+import ./sounds { parse, syllables }
+
+const wood = Colony { species: :wood, number: 7 }
+
+fn dictated(texts: [Str]) -> List<Move> { texts.map(text => Move.dictate(parse(text))) }
+
+test "the ants spell six words besides their name, and a repeat costs nothing" {
+  var visit = Visit.replay(wood, dictated(["pa", "pi", "pa"]))
+  visit.play(:dictate(wood.name()))
+  expect visit.words_left() == 4
+  for move in dictated(["ta", "ti", "ka", "ki", "ma"]) { visit.play(move) }
+
+  expect visit.words_left() == 0 and visit.notebook.last() == parse("ki")
+}
+
+test "an exam is three readings and a writing, each answered once" {
+  var visit = Visit.replay(wood, [:go_on, :sit_exam, :sit_exam, :go_on])
+  paper = copy visit.paper
+  expect visit.stage() == :reading(0)
+  expect not visit.allows(:dictate(paper[0])) and not visit.allows(:answer(:writing([])))
+  for question, reading in [paper[0], paper[0], paper[2]] {
+    visit.play(:answer(:reading(reading)))
+    visit.play(:answer(:reading(paper[question])))
+    expect visit.stage() == :marked(question)
+    visit.play(:go_on)
+  }
+
+  expect visit.stage() == :writing and not visit.allows(:answer(:reading(paper[3])))
+  visit.play(:answer(:writing(visit.script.spell(paper[3]))))
+  visit.play(:go_on)
+  expect visit.stage() == :finished
+  expect visit.marks() == [true, false, true, true] and visit.score() == 3
+}
+
+test "dictating the words of the exam gets a different exam" (colony: Colony) {
+  leaked = Visit.replay(colony, [:sit_exam]).paper
+  visit = Visit.replay(colony, leaked.map(word => Move.dictate(word)) + [Move.sit_exam])
+  expect visit.paper.map(word => syllables(word).size) == [2, 3, 3, 2]
+  expect visit.paper.all(word => not leaked.has(word))
+  expect visit.script.spell(visit.paper[3]).size == exam.signs_to_write
+}
+
+test "the third word has a reading for each vanishing vowel, and all pass" (colony: Colony) {
+  visit = Visit.replay(colony, [:sit_exam])
+  readings = visit.script.readings(visit.paper[2])
+  expect readings.size == 1 + visit.script.vanishing.size
+  for reading in readings {
+    expect exam.is_right(visit.script, visit.paper[2], :reading(parse(sounds.letters(reading))))
+  }
+}
+
+test "an exam can be set even when every syllable has been seen" {
+  words = ["papipopu", "tatitotu", "kakikoku", "mamimomu", "naninonu", "sasisosu"]
+  expect Visit.replay(wood, dictated(words) + [Move.sit_exam]).paper.size == 4
+}
+
+test "the exam opens with syllables that haven't been seen" {
+  visit = Visit.replay(wood, dictated(["patikomu", "nasipotu"]) + [Move.sit_exam])
+  seen = visit.notebook.flat_map(word => syllables(word))
+  expect syllables(visit.paper[0]).all(syllable => not seen.has(syllable))
+}
