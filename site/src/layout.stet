@@ -6,7 +6,7 @@ import ./vector { Vector }
 // The distance from the middle of one sign to the middle of the next.
 pub const sign_pitch = 2.8
 
-const ant_spacing = 0.17
+const ant_spacing = 0.2
 
 // A place for one ant, and the way that it faces there.
 pub data Post { position: Vector, heading: F64 }
@@ -35,7 +35,7 @@ fn posts_along(stroke: Stroke, center: Vector) -> List<Post> {
     point = stroke.point_at(fraction)
     heading = (stroke.point_at(fraction + 0.001) - point).angle()
     ahead = Vector.toward(heading)
-    aside = Vector(-ahead.y, ahead.x) * (if at % 2 == 0 { 0.035 } else { -0.035 })
+    aside = Vector(-ahead.y, ahead.x) * (if at % 2 == 0 { 0.045 } else { -0.045 })
     Post { position: center + point + aside, heading }
   })
 }

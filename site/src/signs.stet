@@ -47,3 +47,5 @@ pub fn Sign.flipped(self) -> Sign { Sign(@strokes().map(stroke => stroke.flipped
 pub fn Sign.description(self) -> Text {
   if @is_blank() { "no strokes" } else { @strokes().map(stroke => stroke.label()).join(", ") }
 }
+
+pub fn Sign.path(self) -> Text { @strokes().map(stroke => stroke.path()).join("") }

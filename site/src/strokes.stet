@@ -83,3 +83,14 @@ fn Stroke.next_in(self, cycles: [List<Stroke>]) -> Stroke {
 
   self
 }
+
+// The stroke as SVG path data, which a canvas can draw too.
+pub fn Stroke.path(self) -> Text {
+  [start, middle, end] = [@point_at(0.0).pair(), @point_at(0.5).pair(), @point_at(1.0).pair()]
+  match @course {
+    :line(_, _, _, _) => "M{start}L{end}"
+    // An arc goes in two halves, since SVG can't draw a whole ring as one.
+    :arc(_, radius, _, _) =>
+      "M{start}A{radius} {radius} 0 0 1 {middle}A{radius} {radius} 0 0 1 {end}"
+  }
+}

@@ -14,11 +14,15 @@ fn run(edit swarm: Swarm, seconds: Int, frames_a_second: Int = 20, pointer: Vect
   for _ in 0..seconds * frames_a_second { swarm.advance(1.0 / F64(frames_a_second), pointer) }
 }
 
-// Reads a sign as a person would, from where the ants are standing and not from their posts.
+// Reads a sign as a person would, from how the ants are standing and not from their posts. They
+// stand about 0.2 apart, so every point of a stroke is near one that faces along it.
 fn sign_seen(swarm: Swarm, x: F64) -> Sign {
   Sign(Stroke.all.filter(stroke => [0.2, 0.35, 0.5, 0.65, 0.8].all(fraction => {
     point = Vector(x, 0.0) + stroke.point_at(fraction)
-    swarm.ants.any(ant => ant.position.distance_to(point) < 0.1)
+    course = (stroke.point_at(fraction + 0.001) - stroke.point_at(fraction)).angle()
+    swarm.ants.any(
+      ant => ant.position.distance_to(point) < 0.12 and (ant.heading - course).cos() > 0.9
+    )
   })))
 }
 

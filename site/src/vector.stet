@@ -10,3 +10,6 @@ pub fn Vector.toward(angle: F64) -> Vector { Vector(angle.cos(), angle.sin()) }
 pub fn Vector.angle(self) -> F64 { @y.atan2(@x) }
 pub fn Vector.length(self) -> F64 { (@x * @x + @y * @y).sqrt() }
 pub fn Vector.distance_to(self, other: Vector) -> F64 { (other - self).length() }
+
+// The point as it's written in SVG path data.
+pub fn Vector.pair(self) -> Text { "{@x.to_fixed(3)} {@y.to_fixed(3)}" }

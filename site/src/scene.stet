@@ -1,0 +1,16 @@
+// What the sand is to show, and how much of the sand it takes to show it.
+import ./layout { sign_pitch }
+import ./signs { Sign }
+import ./vector { Vector }
+
+pub data Scene { signs: List<Sign> }
+
+// The pixels to a unit at which the scene just fits a window of this size.
+pub fn Scene.zoom(self, size: Vector) -> F64 {
+  min(size.x / (F64(max(@signs.size, 3)) * sign_pitch + 0.9), size.y / 7.4)
+}
+
+// A window of `size` pixels, which is centered on the origin.
+pub data Camera { size: Vector, zoom: F64 }
+
+pub fn Camera.point_under(self, pixel: Vector) -> Vector { (pixel - @size / 2.0) / @zoom }
