@@ -1,6 +1,87 @@
 @import "stet/look";
 
-/* The build works out the page's colors from this one. `stet doc PAGE-PARTS.look` has the other settings, and the classes. */
-@palette { color: #2a5bd7 }
+@palette { color: #a8431a; gray: warm }
 
-.sand { display: block; width: 100%; max-width: 860px; aspect-ratio: 16 / 9 }
+:root {
+  --font-heading: "Iowan Old Style", "Palatino Linotype", Palatino, Georgia, "Liberation Serif", serif;
+  --font-size: 15px;
+  --forest: #1f2a1b;
+  --paper: #fcf6e6;
+  --lift: 0 0.4rem 1.4rem rgb(0 0 0 / 0.35);
+  background: var(--forest);
+}
+
+body { background: radial-gradient(70rem 36rem at 35% 0, #38492c, transparent) no-repeat }
+h2 { font: 600 1.35rem var(--font-heading); letter-spacing: 0 }
+i { font-family: var(--font-heading); font-size: 1.12em }
+
+/* The frame. */
+
+.page {
+  --border: #e0d2b0;
+  --secondary: #eee4c9;
+  --accent: #e5d8b5;
+  --popover: var(--paper);
+  max-width: 82rem;
+  margin: auto;
+  padding: 0 1.25rem 1.25rem;
+  background: none;
+}
+
+.masthead {
+  display: flex;
+  flex-wrap: wrap;
+  align-items: baseline;
+  gap: 0.2rem 1.2rem;
+  padding: 0.8rem 0.25rem;
+  color: var(--paper);
+}
+
+.masthead h1 { margin: 0; font-size: 1.7rem; font-weight: 500; letter-spacing: 0 }
+.masthead p { margin: 0; color: #d3dbb6 }
+.name { text-transform: capitalize }
+
+main { display: grid; grid-template-columns: minmax(0, 1fr) 23rem; gap: 1rem; align-items: start }
+.field, aside { display: grid; grid-template-columns: minmax(0, 1fr); gap: 1rem }
+.field { container-type: inline-size }
+
+@media (max-width: 58rem) {
+  .page { padding-inline: 0.6rem }
+  main { grid-template-columns: minmax(0, 1fr) }
+}
+
+/* Sheets of paper, and what's written on them. */
+
+.paper {
+  display: grid;
+  grid-template-columns: minmax(0, 1fr);
+  gap: 0.5rem;
+  padding: 0.9rem 1.1rem;
+  border-radius: 1rem;
+  background: var(--paper);
+  box-shadow: var(--lift);
+  outline: none;
+}
+
+.paper :is(h2, h3, p) { margin: 0 }
+
+.paper > :is(header, footer) {
+  display: flex;
+  flex-wrap: wrap;
+  align-items: center;
+  justify-content: space-between;
+  gap: 0.4rem 1rem;
+}
+
+.advice { color: var(--muted-foreground) }
+
+.inked {
+  display: block;
+  width: auto;
+  height: var(--sign-height, 3.7rem);
+  fill: none;
+  stroke: #2b2018;
+  stroke-width: 0.19;
+  stroke-linecap: round;
+  stroke-linejoin: round;
+}

@@ -1,17 +1,27 @@
-import ./colony { Colony }
-import ./sand { Sand }
-import ./scene { Scene }
+// A game in which ants spell dictated words in a script of their own, and then set an exam on it.
+import ./clearing { Clearing }
+import ./dictation { Dictation }
+import ./game
+import ./notebook { Notebook }
 import ./sounds { letters }
 
-const first = Colony { species: :garden, number: 1 }
-
 view Page() {
-  <main>
+  <div class="page light">
+    <Masthead/>
+    // The key starts everything afresh at each colony.
+    <main key={game.colony.code()}>
+      <div class="field">
+        <Clearing/>
+        <section class="paper desk" aria-label="Desk" tabindex="-1"><Dictation/></section>
+      </div>
+      <aside><Notebook/></aside>
+    </main>
+  </div>
+}
+
+view Masthead() {
+  <header class="masthead">
     <h1>"The Ants Take Dictation"</h1>
-    <Sand
-      colony={first}
-      scene={Scene { signs: first.script().spell(first.name()) }}
-      label="The ants spell {letters(first.name())}"
-    />
-  </main>
+    <p>"{game.colony.species.title} of " <i class="name">{letters(game.colony.name())}</i></p>
+  </header>
 }

@@ -4,6 +4,9 @@ pub type Consonant = p | t | k | m | n | s
 pub type Vowel = a | i | o | u
 pub type Sound = consonant(Consonant) | vowel(Vowel)
 
+pub const every_sound =
+  Consonant.all.map(it => Sound.consonant(it)) + Vowel.all.map(it => Sound.vowel(it))
+
 // Any list of sounds is a word, however hard it is to say.
 pub type Word = List<Sound>
 

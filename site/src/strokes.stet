@@ -29,10 +29,10 @@ pub table Stroke    | course: Course {
   lower_left_wall   | :line(-1.0, 1.0, -1.0, 0.0)
   upper_left_wall   | :line(-1.0, 0.0, -1.0, -1.0)
   left_accent       | :line(-0.9, -1.4, 0.0, -2.2)
-  ring_above        | :arc(-1.55, 0.27, 0.0, 360.0)
+  ring_above        | :arc(-1.6, 0.27, 0.0, 360.0)
   right_accent      | :line(0.0, -2.2, 0.9, -1.4)
   left_hook         | :arc(1.4, 0.8, 90.0, 180.0)
-  ring_beneath      | :arc(1.55, 0.27, 0.0, 360.0)
+  ring_beneath      | :arc(1.62, 0.27, 0.0, 360.0)
   right_hook        | :arc(1.4, 0.8, 0.0, 90.0)
 }
 

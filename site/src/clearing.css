@@ -1,0 +1,34 @@
+.clearing {
+  position: relative;
+  margin: 0;
+  overflow: hidden;
+  border-radius: 1rem;
+  background: #e9cd96;
+  box-shadow: var(--lift);
+}
+
+/* On a short window the sand gives up some height, so that the desk stays in sight. */
+.clearing :global(canvas) {
+  display: block;
+  width: 100%;
+  height: clamp(44cqw, 100svh - 22.5rem, 60cqw);
+}
+
+figcaption {
+  position: absolute;
+  inset: 0 auto auto 50%;
+  translate: -50%;
+  margin: 0;
+  padding: 0.15rem 1.2rem 0.25rem;
+  border-radius: 0 0 0.8rem 0.8rem;
+  background: var(--forest);
+  color: var(--paper);
+  font: italic 1.35rem var(--font-heading);
+  white-space: nowrap;
+  pointer-events: none;
+}
+
+@media (max-width: 34rem) {
+  .clearing :global(canvas) { height: 72cqw }
+  figcaption { font-size: 1.05rem }
+}

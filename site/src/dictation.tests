@@ -1,0 +1,68 @@
+import test_tabs { css }
+import ./player { dictate, noted, open_colony, signs_on_sand }
+
+with test_tabs
+
+// The colony wood-7 is called natuki. There i sets a peak above, o turns a shape halfway round, and
+// a and o vanish. The other signs here were worked out by hand from the first.
+const p = "upper right slant, upper left curve, lower left curve, right roof"
+const pi = "{p}, left accent, right accent"
+const po = "lower left slant, upper right curve, lower right curve, left floor"
+
+test "the ants form a dictated word, and the notebook gets a copy" {
+  tab = open_colony("wood-7")
+  expect tab.texts(css("figcaption")) == ["na·tu·ki"]
+  dictate(tab, "popipo")
+  expect tab.texts(css("figcaption")) == ["po·pi·po"]
+  expect tab.texts(css(".patience")) == ["5 words left"]
+  expect noted(tab, "po·pi·po") == [po, pi, p]
+  expect signs_on_sand(tab, 3) == [po, pi, p]
+}
+
+test "with reduced motion the ants still form the word" {
+  tab = open_colony("wood-7")
+  tab.set_reduced_motion(true)
+  dictate(tab, "popi")
+  expect signs_on_sand(tab, 2) == [po, pi]
+}
+
+test "a word can be tapped out, and the keys show what's still unheard" {
+  tab = open_colony("wood-7")
+  expect tab.texts(css(".unheard")) == ["p", "m", "s", "o"]
+  for label in ["Rub out the last sound", "m", "s", "Rub out the last sound", "o", "Dictate"] {
+    tab.click(label)
+  }
+
+  expect tab.texts(css(".dictated .word")) == ["na·tu·ki", "mo"]
+  expect tab.texts(css(".unheard")) == ["p", "s"]
+  expect tab.value("Your word") == ""
+}
+
+test "a mistake is explained, and costs nothing" {
+  tab = open_colony("wood-7")
+  for (text, complaint) in [
+    ("", ""),
+    ("ptkmn", "The sand only has room for 4 syllables."),
+    ("paté", "Ants can’t hear “é”. Keep to the ten sounds."),
+  ] {
+    tab.type("Your word", text)
+    tab.press("enter")
+    expect tab.texts(css("#complaint")).join("") == complaint and tab.is_disabled("Dictate")
+  }
+
+  tab.click("Rub out the last sound")
+  expect tab.value("Your word") == "pat"
+  expect tab.texts(css(".patience")) == ["6 words left"]
+}
+
+test "seeing a word again is free, and the ants stop after six" {
+  tab = open_colony("wood-7")
+  for word in ["pa", "pi", "PA"] { dictate(tab, word) }
+
+  expect tab.texts(css("figcaption, .patience")) == ["pa", "4 words left"]
+  for word in ["po", "pu", "ta", "ti"] { dictate(tab, word) }
+
+  expect tab.is_visible("The ants have had enough") and not tab.is_visible("Dictate")
+  tab.click("pi")
+  expect signs_on_sand(tab, 1) == [pi]
+}

@@ -1,0 +1,26 @@
+// The state of the game: which colony is being visited, and what has been done there.
+import router
+import ./colony { Colony }
+import ./sounds { Word }
+import ./visit { Move, Visit }
+
+const first_colony = Colony { species: :garden, number: 1 }
+
+pub live colony = Colony.from_code(router.query("colony") else "") else first_colony
+
+var moves: List<Move> = []
+
+pub live visit = Visit.replay(@colony, @moves)
+
+// A word that the player has asked to see, in place of the latest.
+var requested: Word? = none
+
+pub live word_on_sand = @requested else @visit.notebook[@visit.notebook.size - 1]
+
+pub fn play(move: Move) {
+  if not @visit.allows(move) { return }
+  @requested = none
+  @moves.push(move)
+}
+
+pub fn request(word: Word) { @requested = word }

@@ -1,0 +1,11 @@
+// Signs as they're copied onto paper.
+import ./signs { Sign }
+
+// This has room for the marks above and beneath a body.
+pub const frame = "-1.4 -2.4 2.8 4.8"
+
+pub view Inked(sign: Sign) {
+  <svg class="inked" viewBox={frame} role="img" aria-label={sign.description()}>
+    <path d={sign.path()}/>
+  </svg>
+}

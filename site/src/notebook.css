@@ -1,0 +1,16 @@
+ol { margin: 0 -0.5rem; padding: 0; list-style: none }
+
+li {
+  display: grid;
+  grid-template-columns: 1fr 11rem;
+  align-items: center;
+  margin: 0;
+  padding: 0.1rem 0.5rem;
+  border-bottom: 1px solid var(--border);
+}
+
+li.blank { height: 2.2rem; border-bottom-style: dashed }
+li.current { background: #f5e6bf }
+
+.word { justify-self: start; font: italic 1.15rem var(--font-heading); color: inherit; opacity: 1 }
+.signs { display: grid; grid-template-columns: repeat(4, 1fr); justify-items: center }

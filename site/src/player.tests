@@ -1,0 +1,45 @@
+// What the page tests share.
+import test_tabs { BrowserTab, css, in_row, open_blank_tab, wait }
+import ./signs { Sign }
+import ./strokes { Stroke }
+
+pub fn open_colony(code: Str) -> BrowserTab {
+  tab = open_blank_tab()
+  tab.set_frame_rate(10)
+  tab.visit("/?colony={code}")
+  tab
+}
+
+pub fn dictate(tab: BrowserTab, word: Str) {
+  tab.type("Your word", word)
+  tab.click("Dictate")
+}
+
+// The strokes of each sign beside a word in the notebook, from left to right.
+pub fn noted(tab: BrowserTab, word: Str) -> List<Text> {
+  count = tab.count(in_row(word, css(".inked")))
+  List.filled_by(count, at => tab.name_of(in_row(word, css(".signs > :nth-child({at + 1})"))))
+}
+
+// Lets the ants settle, and reads their signs from the canvas's pixels. `units_high` is how much of
+// the sand is in view.
+pub fn signs_on_sand(tab: BrowserTab, count: Int, units_high: F64 = 7.4) -> List<Text> {
+  wait(6s)
+  box = tab.bounding_box(css("canvas"))
+  zoom = box.height / units_high
+  List.filled_by(count, slot => {
+    x = box.width / 2.0 + F64(2 * slot + 1 - count) * 1.4 * zoom
+    strokes = Stroke.all.filter(stroke => [0.5, 0.3, 0.7].all(fraction => {
+      point = stroke.point_at(fraction) * zoom
+      is_trodden(tab, x + point.x, box.height / 2.0 + point.y)
+    }))
+
+    Sign(strokes).description()
+  })
+}
+
+// An ant is far darker than the sand, but a single pixel may fall between two of them.
+fn is_trodden(tab: BrowserTab, x: F64, y: F64) -> Bool {
+  nearby = [(0.0, 0.0), (2.0, 2.0), (-2.0, 2.0), (2.0, -2.0), (-2.0, -2.0)]
+  nearby.any(((dx, dy)) => tab.color_at(css("canvas"), x + dx, y + dy).g < 120)
+}
