@@ -73,6 +73,8 @@ main { display: grid; grid-template-columns: minmax(0, 1fr) 23rem; gap: 1rem; al
   gap: 0.4rem 1rem;
 }
 
+.paper > header > button { margin-left: auto }
+.signs { display: flex; gap: 0.3rem }
 .advice { color: var(--muted-foreground) }
 
 .inked {

@@ -1,9 +1,12 @@
 // A game in which ants spell dictated words in a script of their own, and then set an exam on it.
+import widgets/dialog
 import ./clearing { Clearing }
 import ./dictation { Dictation }
 import ./game
 import ./notebook { Notebook }
+import ./reading { Reading }
 import ./sounds { letters }
+import ./verdict { Verdict }
 
 view Page() {
   <div class="page light">
@@ -12,10 +15,11 @@ view Page() {
     <main key={game.colony.code()}>
       <div class="field">
         <Clearing/>
-        <section class="paper desk" aria-label="Desk" tabindex="-1"><Dictation/></section>
+        <Desk/>
       </div>
       <aside><Notebook/></aside>
     </main>
+    <dialog.ConfirmDialog/>
   </div>
 }
 
@@ -24,4 +28,15 @@ view Masthead() {
     <h1>"The Ants Take Dictation"</h1>
     <p>"{game.colony.species.title} of " <i class="name">{letters(game.colony.name())}</i></p>
   </header>
+}
+
+view Desk() {
+  <section class="paper desk" aria-label="Desk" tabindex="-1">
+    match game.visit.stage() {
+      :dictating => <Dictation/>
+      :reading(question) => <Reading question={question}/>
+      :marked(question) => <Verdict question={question}/>
+      :writing | :finished => {}
+    }
+  </section>
 }

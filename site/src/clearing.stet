@@ -2,9 +2,24 @@
 import ./game
 import ./sand { Sand }
 import ./scene { Scene }
-import ./sounds { dotted }
+import ./sounds { dotted, letters, syllables }
 
-live scene = Scene { signs: game.visit.script.spell(game.word_on_sand) }
+live spelled = game.visit.script.spell(game.word_on_sand)
+
+live scene = match game.visit.stage() {
+  :dictating => Scene { signs: @spelled }
+  :marked(_) => Scene { signs: @spelled, glosses: glosses(), has_queen: true }
+  else => Scene { signs: @spelled, has_queen: true }
+}
+
+live caption = match game.visit.stage() {
+  :reading(_) => "Read this"
+  else => dotted(game.word_on_sand)
+}
+
+fn glosses() -> List<Text> {
+  game.visit.script.laid_out(syllables(game.word_on_sand).map(it => letters(it.sounds())))
+}
 
 pub view Clearing() {
   <figure class="clearing">
@@ -13,6 +28,6 @@ pub view Clearing() {
       scene={@scene}
       label="Ants forming signs: {@scene.signs.map(sign => sign.description()).join("; ")}"
     />
-    <figcaption aria-live="polite">{dotted(game.word_on_sand)}</figcaption>
+    <figcaption aria-live="polite">{@caption}</figcaption>
   </figure>
 }

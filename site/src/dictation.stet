@@ -1,12 +1,37 @@
 // The desk before the exam, where words are dictated.
+import widgets/dialog
 import ./game
-import ./sounds { Word }
+import ./sounds { Word, every_sound }
 import ./word_form { WordForm }
+import ./wording { either }
 
 // A word that's already in the notebook is only shown again.
 fn say_aloud(word: Word) {
   game.play(:dictate(word))
   game.request(word)
+}
+
+action sit_exam() {
+  skip if running
+
+  is_sure = game.visit.words_left() == 0
+    or await dialog.confirm(
+      "Sit the exam now?",
+      detail: warning(),
+      accept: "Begin",
+      decline: "Not yet",
+    )
+  if is_sure { game.play(:sit_exam) }
+}
+
+fn warning() -> Text {
+  unheard = every_sound.filter(it => not game.visit.has_heard(it)).map(it => "“{it.letter()}”")
+  rule = "The ants take no dictation during the exam."
+  if unheard.is_empty() {
+    rule
+  } else {
+    "{rule} You haven’t tried {either(unheard)}, and any sound may come up."
+  }
 }
 
 pub view Dictation() {
@@ -17,6 +42,7 @@ pub view Dictation() {
       if left > 0 { "Dictate a made-up word" } else { "The ants have had enough" }
     </h2>
     <span class="badge patience">"{left.with_noun("word", "words")} left"</span>
+    <button class.primary={left == 0} on.click={sit_exam()}>"Sit the exam"</button>
   </header>
   if left > 0 {
     <p class="advice">
@@ -24,7 +50,7 @@ pub view Dictation() {
         "The ants have spelled their colony’s name. Try " <i>"papipo"</i>
         ", and watch what the vowels do."
       } else {
-        "Choose words that test a guess. A dot marks each sound that you’ve yet to hear."
+        "Choose words that test a guess. A dot marks each sound that you’ve yet to try."
       }
     </p>
     <WordForm label="Your word" verb="Dictate" on.word={say_aloud(value)}/>

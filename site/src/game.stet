@@ -1,6 +1,7 @@
 // The state of the game: which colony is being visited, and what has been done there.
 import router
 import ./colony { Colony }
+import ./exam { words_to_read }
 import ./sounds { Word }
 import ./visit { Move, Visit }
 
@@ -15,7 +16,14 @@ pub live visit = Visit.replay(@colony, @moves)
 // A word that the player has asked to see, in place of the latest.
 var requested: Word? = none
 
-pub live word_on_sand = @requested else @visit.notebook[@visit.notebook.size - 1]
+pub live is_in_exam = @visit.stage() is not :dictating | :finished
+
+pub live word_on_sand = match @visit.stage() {
+  :dictating => @requested else @visit.notebook[@visit.notebook.size - 1]
+  :reading(question) | :marked(question) => @visit.paper[question]
+  :writing => @visit.paper[words_to_read]
+  :finished => @requested else @visit.notebook[0]
+}
 
 pub fn play(move: Move) {
   if not @visit.allows(move) { return }

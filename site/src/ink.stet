@@ -9,3 +9,9 @@ pub view Inked(sign: Sign) {
     <path d={sign.path()}/>
   </svg>
 }
+
+pub view InkedWord(signs: [Sign]) {
+  <div class="signs">
+    for slot, sign in signs key slot { <Inked sign={sign}/> }
+  </div>
+}

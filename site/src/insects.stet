@@ -3,9 +3,15 @@ import browser
 import math { tau }
 import ./colony { Species }
 import ./swarm { Ant }
+import ./vector { Vector }
 
 const worker_scale = 0.03
+const queen_scale = 0.13
 const steps_in_gait = 8
+
+const wings = "M1 0C-2 -4 -8 -4 -6.5 -1.6ZM1 0C-2 4 -8 4 -6.5 1.6Z"
+const mortarboard = "M1.1 0L2.9 -1.9L4.7 0L2.9 1.9Z"
+const tassel = "M2.9 0L2.5 1.5L2.2 2.6M2.5 1.5L2.7 2.6"
 
 table shell_color(species: Species) -> Str {
   :garden     => "#201813"
@@ -51,6 +57,27 @@ pub fn Anatomy.draw_worker(self, pen: CanvasRenderingContext2D, ant: Ant, fidget
   pen.save()
   pen.translate(ant.position.x, ant.position.y)
   @draw(pen, ant.heading, worker_scale, ant.mileage * 24.0 + fidget * ant.pace)
+  pen.restore()
+}
+
+// The queen examines in a mortarboard.
+pub fn Anatomy.draw_queen(
+  self,
+  pen: CanvasRenderingContext2D,
+  at: Vector,
+  heading: F64,
+  stride: F64,
+) {
+  pen.save()
+  pen.translate(at.x, at.y)
+  @draw(pen, heading, queen_scale, stride)
+  pen.fill_style = "rgb(255 255 255 / 0.45)"
+  pen.fill(Path2D(wings))
+  pen.fill_style = "#23305e"
+  pen.fill(Path2D(mortarboard))
+  pen.stroke_style = "#f4c542"
+  pen.line_width = 0.3
+  pen.stroke(Path2D(tassel))
   pen.restore()
 }
 

@@ -9,8 +9,9 @@ li {
   border-bottom: 1px solid var(--border);
 }
 
+.examined { margin-top: -0.5rem; border-top: 3px double #b9a67c }
 li.blank { height: 2.2rem; border-bottom-style: dashed }
 li.current { background: #f5e6bf }
 
-.word { justify-self: start; font: italic 1.15rem var(--font-heading); color: inherit; opacity: 1 }
-.signs { display: grid; grid-template-columns: repeat(4, 1fr); justify-items: center }
+.word { font: italic 1.15rem var(--font-heading); color: inherit; opacity: 1 }
+.mark { margin-right: 0.4rem; font-weight: 700 }

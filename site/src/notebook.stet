@@ -1,23 +1,49 @@
 // The player's copy of every word that the ants have spelled.
 import ./game
-import ./ink { Inked }
+import ./ink { InkedWord }
 import ./sounds { Word, dotted }
 
 pub view Notebook() {
+  stage = game.visit.stage()
+
   <section class="paper notebook" aria-label="Notebook">
     <h2>"Notebook"</h2>
     <ol class="dictated">
       for at, word in game.visit.notebook key at { <Entry word={word}/> }
-      for blank in 0..game.visit.words_left() { <li class="blank" aria-hidden="true"></li> }
+      if stage == :dictating {
+        for blank in 0..game.visit.words_left() { <li class="blank" aria-hidden="true"></li> }
+      }
     </ol>
+    if stage != :dictating {
+      <ol class="examined" aria-label="Exam words">
+        for question, is_right in game.visit.marks() key question {
+          <Entry word={game.visit.paper[question]} mark={is_right}/>
+        }
+        if stage is :reading(question) { <Unread word={game.visit.paper[question]}/> }
+      </ol>
+    }
   </section>
 }
 
-view Entry(word: Word) {
+view Entry(word: Word, mark: Bool? = none) {
   <li class.current={word == game.word_on_sand}>
-    <button class="plain word" on.click={game.request(word)}>{dotted(word)}</button>
-    <div class="signs">
-      for slot, sign in game.visit.script.spell(word) key slot { <Inked sign={sign}/> }
+    <div>
+      match mark {
+        some(true) => <span class="mark success" role="img" aria-label="Right">"✓"</span>
+        some(false) => <span class="mark danger" role="img" aria-label="Wrong">"✗"</span>
+        none => {}
+      }
+      <button class="plain word" disabled={game.is_in_exam} on.click={game.request(word)}>
+        {dotted(word)}
+      </button>
     </div>
+    <InkedWord signs={game.visit.script.spell(word)}/>
+  </li>
+}
+
+view Unread(word: Word) {
+  <li class="current">
+    <span class="word">"?"</span>
+    <InkedWord signs={game.visit.script.spell(word)}/>
   </li>
 }

@@ -43,3 +43,13 @@ fn is_trodden(tab: BrowserTab, x: F64, y: F64) -> Bool {
   nearby = [(0.0, 0.0), (2.0, 2.0), (-2.0, 2.0), (2.0, -2.0), (-2.0, -2.0)]
   nearby.any(((dx, dy)) => tab.color_at(css("canvas"), x + dx, y + dy).g < 120)
 }
+
+pub fn sit_exam(tab: BrowserTab) {
+  tab.click("Sit the exam")
+  tab.click("Begin")
+}
+
+pub fn answer(tab: BrowserTab, reading: Str) {
+  tab.type("Your reading", reading)
+  tab.click("Answer")
+}

@@ -18,6 +18,8 @@ type Show {
   // The seconds since the show began, and since the signs last changed.
   clock: F64 = 0.0,
   age: F64 = 0.0,
+  // This goes from 0 to 1 as the queen walks in.
+  entrance: F64 = 0.0,
 }
 
 // Give this a key that changes with the colony, since the ground is painted just once.
@@ -77,6 +79,8 @@ fn Show.advance(edit self, scene: Scene, size: Vector, seconds: F64, pointer: Ve
   @age += seconds
   is_still = Window.matches_media("(prefers-reduced-motion: reduce)")
   if is_still or size != @camera.size { @camera = Camera { size, zoom: scene.zoom(size) } }
+  queen_goal = if scene.has_queen { 1.0 } else { 0.0 }
+  @entrance += (queen_goal - @entrance) * (if is_still { 1.0 } else { seconds * 1.5 })
   if is_still { return @swarm.settle() }
 
   @clock += seconds
@@ -92,6 +96,8 @@ fn Show.draw(self, pen: CanvasRenderingContext2D, pixel_ratio: F64) {
   pen.draw_image(@backdrop, -ground.width / 2.0, -ground.height / 2.0, ground.width, ground.height)
   for slot in 0..@scene.signs.size { @draw_trails(pen, slot) }
   for ant in @swarm.ants { @anatomy.draw_worker(pen, ant, @clock * 2.5) }
+  for slot in 0..@scene.glosses.size { @draw_gloss(pen, slot) }
+  if @entrance > 0.01 { @draw_queen(pen) }
 }
 
 // The ants wear a trail into the sand, which keeps a sign clear when it's small.
@@ -102,4 +108,27 @@ fn Show.draw_trails(self, pen: CanvasRenderingContext2D, slot: Int) {
   pen.line_width = 0.26
   pen.stroke(Path2D(@scene.signs[slot].path()))
   pen.restore()
+}
+
+fn Show.draw_gloss(self, pen: CanvasRenderingContext2D, slot: Int) {
+  pen.save()
+  pen.translate(layout.sign_center(slot, @scene.signs.size).x, 2.85)
+
+  // Some browsers won't set type that's less than a pixel high, however much it's enlarged.
+  pen.scale(0.01, 0.01)
+  pen.font = "italic 54px Palatino, Georgia, 'Liberation Serif', serif"
+  pen.text_align = :center
+  pen.stroke_style = "#ecd29e"
+  pen.line_width = 14
+  pen.stroke_text(@scene.glosses[slot], 0, 0)
+  pen.fill_style = "#1f4a6e"
+  pen.fill_text(@scene.glosses[slot], 0, 0)
+  pen.restore()
+}
+
+// She watches from the top left corner, wherever that is.
+fn Show.draw_queen(self, pen: CanvasRenderingContext2D) {
+  walked = @entrance * 2.4 - 1.5
+  position = @camera.point_under(Vector {}) + Vector(walked, walked)
+  @anatomy.draw_queen(pen, position, 0.7 + (@clock * 0.8).sin() * 0.08, walked * 10.0 + @clock)
 }

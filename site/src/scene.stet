@@ -3,7 +3,12 @@ import ./layout { sign_pitch }
 import ./signs { Sign }
 import ./vector { Vector }
 
-pub data Scene { signs: List<Sign> }
+pub data Scene {
+  signs: List<Sign>,
+  // The sound of each sign, to be written under it once it's no secret.
+  glosses: List<Text> = [],
+  has_queen: Bool = false,
+}
 
 // The pixels to a unit at which the scene just fits a window of this size.
 pub fn Scene.zoom(self, size: Vector) -> F64 {

@@ -6,6 +6,9 @@ import ./sounds { Misheard, Word, every_sound }
 pub view WordForm(label: Str, verb: Str, on.word: Word) {
   var text = ""
 
+  // On a phone, a field that took the focus would raise a keyboard over the ants.
+  var has_mouse = not Window.matches_media("(pointer: coarse)")
+
   live complaint = complaint_about(@text)
 
   fn submit() {
@@ -21,6 +24,7 @@ pub view WordForm(label: Str, verb: Str, on.word: Word) {
         aria-invalid={@complaint is not none}
         aria-describedby="complaint"
         placeholder="type, or tap the sounds"
+        autofocus={@has_mouse}
         autocomplete="off"
         autocapitalize="off"
         spellcheck="false"

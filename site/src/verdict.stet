@@ -1,0 +1,46 @@
+// The desk just after an answer has been marked.
+import ./exam { paper_size }
+import ./game
+import ./ink { InkedWord }
+import ./reading { Heading }
+import ./signs { Sign }
+import ./sounds { letters }
+import ./wording { either }
+
+pub view Verdict(question: Int) {
+  script = game.visit.script
+  word = game.visit.paper[question]
+  is_right = game.visit.marks()[question]
+
+  <Heading question={question}>
+    if is_right {
+      <span class="success">"Right. The queen nods."</span>
+    } else {
+      <span class="danger">"Not quite."</span>
+    }
+  </Heading>
+  <div id="verdict">
+    match game.visit.answers[question] {
+      :reading(reading) => {
+        readings = script.readings(word).map(it => "“{letters(it)}”")
+        <p>
+          "These signs say {either(readings)}."
+          if readings.size > 1 { " Each is accepted, since a last vowel may have vanished." }
+        </p>
+        if not is_right {
+          <Example caption="Your “{letters(reading)}” would be" signs={script.spell(reading)}/>
+        }
+      }
+      :writing(_) => {}
+    }
+  </div>
+  <footer>
+    <button class="primary" autofocus aria-describedby="verdict" on.click={game.play(:go_on)}>
+      if question + 1 < paper_size { "Next word" } else { "See your result" }
+    </button>
+  </footer>
+}
+
+view Example(caption: Str, signs: [Sign]) {
+  <div class="row example"><p>{caption}</p><InkedWord signs={signs}/></div>
+}
