@@ -7,6 +7,7 @@ import ./notebook { Notebook }
 import ./reading { Reading }
 import ./sounds { letters }
 import ./verdict { Verdict }
+import ./writing { Writing }
 
 view Page() {
   <div class="page light">
@@ -36,7 +37,8 @@ view Desk() {
       :dictating => <Dictation/>
       :reading(question) => <Reading question={question}/>
       :marked(question) => <Verdict question={question}/>
-      :writing | :finished => {}
+      :writing => <Writing/>
+      :finished => {}
     }
   </section>
 }

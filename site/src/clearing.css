@@ -14,6 +14,8 @@
   height: clamp(44cqw, 100svh - 22.5rem, 60cqw);
 }
 
+.clearing :global(canvas.drafting) { cursor: crosshair; touch-action: none }
+
 figcaption {
   position: absolute;
   inset: 0 auto auto 50%;
@@ -30,5 +32,6 @@ figcaption {
 
 @media (max-width: 34rem) {
   .clearing :global(canvas) { height: 72cqw }
+  .clearing :global(canvas.drafting) { height: 95cqw }
   figcaption { font-size: 1.05rem }
 }

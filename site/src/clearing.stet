@@ -8,12 +8,14 @@ live spelled = game.visit.script.spell(game.word_on_sand)
 
 live scene = match game.visit.stage() {
   :dictating => Scene { signs: @spelled }
+  :writing => Scene { signs: game.draft, has_queen: true, is_draft: true }
   :marked(_) => Scene { signs: @spelled, glosses: glosses(), has_queen: true }
   else => Scene { signs: @spelled, has_queen: true }
 }
 
 live caption = match game.visit.stage() {
   :reading(_) => "Read this"
+  :writing => "Write {dotted(game.word_on_sand)}"
   else => dotted(game.word_on_sand)
 }
 
@@ -27,6 +29,8 @@ pub view Clearing() {
       colony={game.colony}
       scene={@scene}
       label="Ants forming signs: {@scene.signs.map(sign => sign.description()).join("; ")}"
+      on.trace={game.lay(value)}
+      on.tap={game.toggle(value)}
     />
     <figcaption aria-live="polite">{@caption}</figcaption>
   </figure>

@@ -1,7 +1,9 @@
 // The state of the game: which colony is being visited, and what has been done there.
 import router
 import ./colony { Colony }
+import ./drafting { Spot }
 import ./exam { words_to_read }
+import ./signs { Sign }
 import ./sounds { Word }
 import ./visit { Move, Visit }
 
@@ -32,3 +34,14 @@ pub fn play(move: Move) {
 }
 
 pub fn request(word: Word) { @requested = word }
+
+// The answer to the last question, while it's being assembled.
+pub var draft = drafting.blank()
+
+pub fn redraft(slot: Int, sign: Sign) { @draft[slot] = sign }
+pub fn lay(spot: Spot) { @draft[spot.slot].set(spot.stroke, true) }
+
+pub fn toggle(spot: Spot) {
+  is_drawn = @draft[spot.slot].has(spot.stroke)
+  @draft[spot.slot].set(spot.stroke, not is_drawn)
+}

@@ -53,3 +53,17 @@ pub fn answer(tab: BrowserTab, reading: Str) {
   tab.type("Your reading", reading)
   tab.click("Answer")
 }
+
+// Sits the exam with nothing dictated, and goes as far as the word that has to be written.
+pub fn read_all(tab: BrowserTab, readings: [Str]) {
+  sit_exam(tab)
+  for reading in readings {
+    answer(tab, reading)
+    tab.click("Next word")
+  }
+}
+
+// Picks strokes from the trays, which have to be showing.
+pub fn assemble(tab: BrowserTab, bench: Str, description: Str) {
+  for stroke in description.split_text(", ") { tab.click(in_row(bench, stroke)) }
+}

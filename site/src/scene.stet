@@ -8,10 +8,13 @@ pub data Scene {
   // The sound of each sign, to be written under it once it's no secret.
   glosses: List<Text> = [],
   has_queen: Bool = false,
+  // A draft is seen from closer, and shows where strokes can go.
+  is_draft: Bool = false,
 }
 
 // The pixels to a unit at which the scene just fits a window of this size.
 pub fn Scene.zoom(self, size: Vector) -> F64 {
+  if @is_draft { return min(size.x / 6.0, size.y / 5.7) }
   min(size.x / (F64(max(@signs.size, 3)) * sign_pitch + 0.9), size.y / 7.4)
 }
 

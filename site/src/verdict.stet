@@ -31,7 +31,10 @@ pub view Verdict(question: Int) {
           <Example caption="Your “{letters(reading)}” would be" signs={script.spell(reading)}/>
         }
       }
-      :writing(_) => {}
+      :writing(signs) => {
+        <p>"The ants are showing you how they write “{letters(word)}”."</p>
+        <Example caption="You wrote" signs={signs}/>
+      }
     }
   </div>
   <footer>

@@ -1,0 +1,86 @@
+import test_tabs { BrowserTab, css, in_row, wait }
+import ./player { assemble, open_colony, read_all, signs_on_sand }
+
+with test_tabs
+
+// wood-7 asks for nupa, whose a vanishes.
+const nu = "lower left curve, upper right wall, lower right wall, right floor, left hook, ring beneath, right hook"
+const p = "upper right slant, upper left curve, lower left curve, right roof"
+
+fn at_last_question() -> BrowserTab {
+  tab = open_colony("wood-7")
+  read_all(tab, ["a", "a", "a"])
+  wait(2s)
+  tab
+}
+
+// The pixel of the canvas at which a point of the sand is drawn.
+fn pixel(tab: BrowserTab, x: F64, y: F64) -> (F64, F64) {
+  box = tab.bounding_box(css("canvas"))
+  (box.width / 2.0 + x * box.height / 5.7, box.height / 2.0 + y * box.height / 5.7)
+}
+
+fn trace_along(tab: BrowserTab, points: [(F64, F64)]) {
+  for at, point in points {
+    (x, y) = pixel(tab, point.0, point.1)
+    tab.point_at(css("canvas"), x, y)
+    if at == 0 { tab.pointer_down() }
+  }
+
+  tab.pointer_up()
+}
+
+fn drafted(tab: BrowserTab) -> Text {
+  tab.name_of(css("canvas")).replace("Ants forming signs: ", "")
+}
+
+test "ants fill the strokes that are traced or tapped, and leave one that's tapped again" {
+  tab = at_last_question()
+  trace_along(tab, [(-2.4, -1.0), (-2.4, 1.0), (-1.4, 0.0)])
+  expect tab.is_disabled("Hand it in")
+  trace_along(tab, [(1.4, 1.62)])
+  trace_along(tab, [(-2.45, -0.7)])
+  tab.hover("Hand it in")
+  expect signs_on_sand(tab, 2, units_high: 5.7)
+    == ["lower left slant, lower left wall", "ring beneath"]
+  expect tab.is_enabled("Hand it in")
+}
+
+test "an interrupted touch draws nothing, and two fingers aren't joined by a line" {
+  tab = at_last_question()
+  ((left, y), (right, _)) = (pixel(tab, -1.9, 0.0), pixel(tab, 1.9, 0.0))
+  tab.finger_down(css("canvas"), left, y)
+  tab.finger_down(css("canvas"), right, y, finger: 2)
+  tab.finger_move(css("canvas"), left - 20.0, y)
+  tab.cancel_touch()
+  tab.point_at(css("canvas"), left, y)
+  expect drafted(tab) == "no strokes; no strokes"
+  tab.finger_down(css("canvas"), left, y)
+  tab.finger_up()
+  expect drafted(tab) == "left spoke; no strokes"
+}
+
+test "the tools turn, flip and clear one sign, and leave its marks and its neighbor alone" {
+  tab = at_last_question()
+  tab.click("Strokes as buttons")
+  assemble(tab, "Left sign", "left roof")
+  assemble(tab, "Right sign", "top spoke, left hook")
+  tab.click(in_row("Right sign", "Turn"))
+  expect drafted(tab) == "left roof; right spoke, left hook"
+  tab.click(in_row("Right sign", "Flip"))
+  expect drafted(tab) == "left roof; left spoke, left hook"
+  tab.click(in_row("Left sign", "Clear"))
+  expect drafted(tab) == "no strokes; left spoke, left hook"
+}
+
+test "the word passes only if every stroke is right, and the signs are in order" {
+  (left, right, mark) = each((nu, p, "✓"), (p, nu, "✗"), (nu, "upper right slant", "✗"))
+  tab = at_last_question()
+  expect tab.is_visible("Now write “nupa”")
+  tab.click("Strokes as buttons")
+  assemble(tab, "Left sign", left)
+  assemble(tab, "Right sign", right)
+  tab.click("Hand it in")
+  expect tab.texts(css(".mark")) == ["✗", "✗", "✗", mark]
+  expect drafted(tab) == "{nu}; {p}"
+}
