@@ -5,6 +5,8 @@ import ./dictation { Dictation }
 import ./game
 import ./notebook { Notebook }
 import ./reading { Reading }
+import ./result { ExamResult }
+import ./solution { Solution }
 import ./sounds { letters }
 import ./verdict { Verdict }
 import ./writing { Writing }
@@ -18,7 +20,10 @@ view Page() {
         <Clearing/>
         <Desk/>
       </div>
-      <aside><Notebook/></aside>
+      <aside>
+        if game.visit.stage() == :finished { <Solution/> }
+        <Notebook/>
+      </aside>
     </main>
     <dialog.ConfirmDialog/>
   </div>
@@ -38,7 +43,7 @@ view Desk() {
       :reading(question) => <Reading question={question}/>
       :marked(question) => <Verdict question={question}/>
       :writing => <Writing/>
-      :finished => {}
+      :finished => <ExamResult/>
     }
   </section>
 }

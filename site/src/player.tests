@@ -67,3 +67,13 @@ pub fn read_all(tab: BrowserTab, readings: [Str]) {
 pub fn assemble(tab: BrowserTab, bench: Str, description: Str) {
   for stroke in description.split_text(", ") { tab.click(in_row(bench, stroke)) }
 }
+
+// Finishes the exam with these readings, and a written word that's wrong.
+pub fn finish(tab: BrowserTab, readings: [Str]) {
+  read_all(tab, readings)
+  tab.click("Strokes as buttons")
+  assemble(tab, "Left sign", "top spoke")
+  assemble(tab, "Right sign", "top spoke")
+  tab.click("Hand it in")
+  tab.click("See your result")
+}

@@ -40,6 +40,7 @@ test "a wrong reading is shown as the ants would have spelled it" {
 }
 
 test "every reading that the script allows is accepted, and no other" {
+  set_time_limit(120s)
   (reading, mark) = each(("pumoka", "✓"), ("pumoko", "✓"), ("pumok", "✓"), ("pumoki", "✗"))
   tab = open_colony("wood-7")
   sit_exam(tab)

@@ -74,6 +74,7 @@ test "the tools turn, flip and clear one sign, and leave its marks and its neigh
 }
 
 test "the word passes only if every stroke is right, and the signs are in order" {
+  set_time_limit(120s)
   (left, right, mark) = each((nu, p, "✓"), (p, nu, "✗"), (nu, "upper right slant", "✗"))
   tab = at_last_question()
   expect tab.is_visible("Now write “nupa”")

@@ -1,0 +1,44 @@
+import test_tabs { css }
+import ./player { dictate, finish, open_colony }
+
+with test_tabs
+
+test "the end gives the score and the rules, and lets the ants spell freely" {
+  tab = open_colony("wood-7")
+  expect not tab.is_visible("How they write")
+  finish(tab, ["tosu", "pumok", "simana"])
+  expect tab.is_visible("How they write")
+  expect tab.texts(css(".score")) == ["3 of 4. You pass, and may call yourself an ant of letters."]
+  expect tab.texts(css(".rules li")) == [
+    "a turns the shape a quarter counterclockwise.",
+    "i sets a peak above.",
+    "o turns the shape halfway round.",
+    "u hangs a ring in a bowl beneath.",
+    "Words run from left to right. A last “a” or “o” vanishes after a consonant.",
+  ]
+
+  t = "bottom spoke, left spoke, lower right curve, upper right wall"
+  ta = "right spoke, bottom spoke, upper right curve, left roof"
+  expect tab.name_of(css(".chart tbody tr:nth-child(2) td:nth-of-type(1) svg")) == t
+  expect tab.name_of(css(".chart tbody tr:nth-child(2) td:nth-of-type(2) svg")) == ta
+  dictate(tab, "tata")
+  expect tab.name_of(css("canvas")) == "Ants forming signs: {ta}; {t}"
+}
+
+test "a weaver colony's quirks are all explained" {
+  tab = open_colony("weaver-2")
+  finish(tab, ["napo", "kinosa", "kusip"])
+  expect tab.texts(css(".score")) == ["2 of 4. A promising larva. It takes three to pass."]
+  expect tab.texts(css(".rules li")) == [
+    "a sets an accent above for p, t and k, and otherwise flips the shape from left to right.",
+    "i turns the shape a quarter counterclockwise and hangs a bowl beneath.",
+    "o turns the shape halfway round.",
+    "u turns the shape a quarter clockwise for p, t and k, and otherwise sets a peak above.",
+    "Words run from right to left. A last “a” vanishes after a consonant.",
+  ]
+
+  for row in 1..=7 {
+    with_a = tab.name_of(css(".chart tbody tr:nth-child({row}) td:nth-of-type(2) svg"))
+    expect with_a.contains("left accent") == (row <= 3)
+  }
+}
