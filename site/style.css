@@ -39,6 +39,9 @@ i { font-family: var(--font-heading); font-size: 1.12em }
 
 .masthead h1 { margin: 0; font-size: 1.7rem; font-weight: 500; letter-spacing: 0 }
 .masthead p { margin: 0; color: #d3dbb6 }
+.masthead nav { display: flex; gap: 0.4rem; margin-left: auto }
+.masthead button { background: rgb(255 255 255 / 0.12); color: inherit }
+.masthead button:hover { background: rgb(255 255 255 / 0.22) }
 .name { text-transform: capitalize }
 
 main { display: grid; grid-template-columns: minmax(0, 1fr) 23rem; gap: 1rem; align-items: start }

@@ -1,6 +1,7 @@
 // A game in which ants spell dictated words in a script of their own, and then set an exam on it.
 import widgets/dialog
 import ./clearing { Clearing }
+import ./colonies { Colonies }
 import ./dictation { Dictation }
 import ./game
 import ./notebook { Notebook }
@@ -30,10 +31,14 @@ view Page() {
 }
 
 view Masthead() {
+  var shows_colonies = false
+
   <header class="masthead">
     <h1>"The Ants Take Dictation"</h1>
     <p>"{game.colony.species.title} of " <i class="name">{letters(game.colony.name())}</i></p>
+    <nav><button on.click={@shows_colonies = true}>"Other colonies"</button></nav>
   </header>
+  if @shows_colonies { <Colonies on.close={@shows_colonies = false}/> }
 }
 
 view Desk() {

@@ -14,6 +14,8 @@ fn say_aloud(word: Word) {
 action sit_exam() {
   skip if running
 
+  // Back can lead to another colony while the question is open.
+  asked_at = game.colony
   is_sure = game.visit.words_left() == 0
     or await dialog.confirm(
       "Sit the exam now?",
@@ -21,7 +23,7 @@ action sit_exam() {
       accept: "Begin",
       decline: "Not yet",
     )
-  if is_sure { game.play(:sit_exam) }
+  if is_sure and game.colony == asked_at { game.play(:sit_exam) }
 }
 
 fn warning() -> Text {

@@ -7,6 +7,7 @@ import ./sounds { Consonant, Sound, Vowel, Word, syllables }
 // Three words are read, and then a fourth is written.
 pub const words_to_read = 3
 pub const paper_size = 4
+pub const pass_mark = 3
 pub const signs_to_write = 2
 
 const syllable_counts = [2, 3, 3, signs_to_write]

@@ -1,19 +1,41 @@
 // The state of the game: which colony is being visited, and what has been done there.
 import router
-import ./colony { Colony }
+import storage
+import ./colony { Colony, Species, colonies_per_species }
 import ./drafting { Spot }
 import ./exam { words_to_read }
+import ./journal { Journal }
 import ./signs { Sign }
 import ./sounds { Word }
 import ./visit { Move, Visit }
 
-const first_colony = Colony { species: :garden, number: 1 }
+live saved = storage.slot("journal", Journal {})
 
-pub live colony = Colony.from_code(router.query("colony") else "") else first_colony
+pub live records = @saved.value.records
 
-var moves: List<Move> = []
+// An address that names no colony leads to the one that was played last, or else to a new one.
+var home = @records.first()?.colony else random_colony(:garden)
 
-pub live visit = Visit.replay(@colony, @moves)
+live addressed = Colony.from_code(router.query("colony") else "")
+
+pub live colony = @addressed else @home
+pub live visit = Visit.replay(@colony, @saved.value.moves_at(@colony))
+
+// This runs however the player came to a colony, which may have been by Back or Forward.
+task arrive {
+  restart on @addressed
+
+  if @addressed is none { router.replace("?colony={@colony.code()}") }
+  @requested = none
+  @draft = drafting.blank()
+}
+
+fn random_colony(species: Species) -> Colony {
+  Colony { species, number: 1 + Random.below(colonies_per_species) }
+}
+
+pub fn explore(species: Species) { go_to(random_colony(species)) }
+pub fn go_to(other: Colony) { router.push("?colony={other.code()}") }
 
 // A word that the player has asked to see, in place of the latest.
 var requested: Word? = none
@@ -30,7 +52,8 @@ pub live word_on_sand = match @visit.stage() {
 pub fn play(move: Move) {
   if not @visit.allows(move) { return }
   @requested = none
-  @moves.push(move)
+  here = @colony
+  @saved.change(journal => journal.note(here, move))
 }
 
 pub fn request(word: Word) { @requested = word }

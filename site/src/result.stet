@@ -1,4 +1,5 @@
 // The desk after the exam, when the ants will spell anything.
+import ./colony { Species }
 import ./exam { paper_size }
 import ./game
 import ./word_form { WordForm }
@@ -10,11 +11,18 @@ table standing(score: Int) -> Str {
   else => "The queen thanks you for coming. It takes three to pass."
 }
 
+// A pass leads on to a harder species, while there is one.
+fn next_species(species: Species, is_passed: Bool) -> Species {
+  if is_passed { Species.all.get(Int(species) + 1) else species } else { species }
+}
+
 pub view ExamResult() {
   score = game.visit.score()
+  next = next_species(game.colony.species, game.visit.is_passed())
 
   <header>
     <h2 class="score">"{score} of {paper_size}. {standing(score)}"</h2>
+    <button class="primary" on.click={game.explore(next)}>"Next colony: {next.title}"</button>
   </header>
   <p class="advice">"School is out, and the ants will spell as many words as you like."</p>
   <WordForm label="Your word" verb="Dictate" on.word={game.request(value)}/>

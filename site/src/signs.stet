@@ -1,9 +1,12 @@
+import json { Json }
 import ./strokes { Stroke }
 
 // A sign is a set of strokes and nothing else, with a bit for each. It doesn't know its sound or
 // how it was made, so two signs are equal exactly when they look the same.
 pub type Sign { bits: u32 }
   claim @bits < 1 << 26
+
+pub Sign is Json
 
 pub fn Sign.blank() -> Sign { Sign { bits: 0 } }
 

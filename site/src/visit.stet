@@ -92,3 +92,4 @@ pub fn Visit.marks(self) -> List<Bool> {
 }
 
 pub fn Visit.score(self) -> Int { @marks().count(is_right => is_right) }
+pub fn Visit.is_passed(self) -> Bool { @stage() == :finished and @score() >= exam.pass_mark }

@@ -1,0 +1,77 @@
+import test_tabs { css, open_tab }
+import ./player { answer, assemble, dictate, finish, open_colony, read_all, sit_exam }
+
+with test_tabs
+
+test "an address with no colony, or a bad one, leads to garden ants that stay put" {
+  tab = open_tab(each("/", "/?colony=fire-0"))
+  address = tab.address()
+  expect address.starts_with("/?colony=garden-")
+  tab.reload()
+  expect tab.address() == address
+}
+
+test "a reload gives back no words and no answers" {
+  tab = open_colony("wood-7")
+  dictate(tab, "mos")
+  tab.visit("/")
+  expect tab.address() == "/?colony=wood-7" and tab.texts(css(".patience")) == ["5 words left"]
+  sit_exam(tab)
+  shown = tab.name_of(css("canvas"))
+  answer(tab, "a")
+  tab.reload()
+  expect tab.is_visible("Not quite.") and tab.name_of(css("canvas")) == shown
+}
+
+test "a second tab can't be used to dictate during the exam" {
+  (first, second) = (open_colony("wood-7"), open_colony("wood-7"))
+  dictate(first, "pa")
+  dictate(second, "mi")
+  expect first.texts(css(".dictated .word")) == ["na·tu·ki", "pa", "mi"]
+  sit_exam(first)
+  expect second.is_visible("Answer") and not second.is_visible("Dictate")
+}
+
+test "a pass leads to the next species, and the old visit is listed with its score" {
+  tab = open_colony("wood-7")
+  finish(tab, ["tosu", "pumok", "siman"])
+  dictate(tab, "mmm")
+  tab.click("Next colony: Leafcutters")
+  expect tab.address().starts_with("/?colony=leafcutter-")
+  expect tab.texts(css("figcaption")) == tab.texts(css(".dictated .word"))
+  dictate(tab, "pa")
+  tab.reload()
+  tab.click("Other colonies")
+  expect tab.texts(css(".past .badge")) == ["4 words left", "3 of 4"]
+  tab.click(css(".past", showing: "Wood ants"))
+  expect tab.is_visible("How they write") and not tab.is_visible("Stay here")
+}
+
+test "a half-written word doesn't follow the player to another colony" {
+  tab = open_colony("wood-7")
+  read_all(tab, ["a", "a", "a"])
+  tab.click("Strokes as buttons")
+  assemble(tab, "Left sign", "top spoke")
+  tab.click("Other colonies")
+  tab.click(css(".species", showing: "Weaver ants"))
+  read_all(tab, ["a", "a", "a"])
+  expect tab.name_of(css("canvas")) == "Ants forming signs: no strokes; no strokes"
+}
+
+test "going back while asked about one colony's exam doesn't begin another's" {
+  tab = open_colony("wood-7")
+  tab.click("Other colonies")
+  tab.click(css(".species", showing: "Garden ants"))
+  tab.click("Sit the exam")
+  tab.back()
+  if tab.is_visible("Begin") { tab.click("Begin") }
+  expect tab.address() == "/?colony=wood-7" and tab.is_visible("Dictate")
+}
+
+test "a damaged journal is treated as an empty one" {
+  tab = open_colony("wood-7")
+  tab.store(:local, "journal", "[not json")
+  tab.reload()
+  dictate(tab, "pa")
+  expect tab.texts(css(".dictated .word")) == ["na·tu·ki", "pa"]
+}
