@@ -9,6 +9,7 @@ import ./reading { Reading }
 import ./result { ExamResult }
 import ./solution { Solution }
 import ./sounds { letters }
+import ./tracing { TracingPaper }
 import ./verdict { Verdict }
 import ./writing { Writing }
 
@@ -24,6 +25,7 @@ view Page() {
       <aside>
         if game.visit.stage() == :finished { <Solution/> }
         <Notebook/>
+        <TracingPaper/>
       </aside>
     </main>
     <dialog.ConfirmDialog/>

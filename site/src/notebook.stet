@@ -1,7 +1,7 @@
 // The player's copy of every word that the ants have spelled.
 import ./game
-import ./ink { InkedWord }
 import ./sounds { Word, dotted }
+import ./tracing { TraceableWord }
 
 pub view Notebook() {
   stage = game.visit.stage()
@@ -37,13 +37,13 @@ view Entry(word: Word, mark: Bool? = none) {
         {dotted(word)}
       </button>
     </div>
-    <InkedWord signs={game.visit.script.spell(word)}/>
+    <TraceableWord signs={game.visit.script.spell(word)}/>
   </li>
 }
 
 view Unread(word: Word) {
   <li class="current">
     <span class="word">"?"</span>
-    <InkedWord signs={game.visit.script.spell(word)}/>
+    <TraceableWord signs={game.visit.script.spell(word)}/>
   </li>
 }

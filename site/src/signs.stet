@@ -35,6 +35,9 @@ pub proof fn equal_signs_are_those_with_the_same_strokes(a: Sign, b: Sign) {
   claim (a == b) == every stroke in Stroke.all { a.has(stroke) == b.has(stroke) }
 }
 
+// The sign without its marks.
+pub fn Sign.body(self) -> Sign { Sign(@strokes().filter(stroke => not stroke.is_mark())) }
+
 // The sign with its body turned clockwise.
 pub fn Sign.turned(self, quarters: Int = 1) -> Sign {
   var sign = self

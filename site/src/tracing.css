@@ -1,0 +1,16 @@
+.traceable { border-radius: 0.4rem; cursor: pointer }
+.traceable:hover { background: var(--accent) }
+.traceable.beneath { background: #f9cf94 }
+.traceable.traced { background: #c6dcf2 }
+
+.tracing { grid-template-columns: auto 1fr; gap: 0.9rem; padding-block: 0.7rem; background: #f1f3ec }
+.tracing > div { display: grid; align-content: center; gap: 0.3rem }
+
+/* A long notebook would push the paper out of sight just when it's wanted. */
+.in-use { position: sticky; bottom: 0.5rem }
+
+.overlay { --sign-height: 6.6rem; padding: 0.2rem; border-radius: 0.4rem; background: white }
+.under { stroke: #f2a03d; stroke-width: 0.3 }
+.over { stroke: #17559c; stroke-width: 0.13 }
+.tools { display: flex; flex-wrap: wrap; gap: 0.25rem }
+.tools button { padding-inline: 0.5rem }
