@@ -4,6 +4,7 @@ import ./clearing { Clearing }
 import ./colonies { Colonies }
 import ./dictation { Dictation }
 import ./game
+import ./guide { Guide }
 import ./notebook { Notebook }
 import ./reading { Reading }
 import ./result { ExamResult }
@@ -33,13 +34,18 @@ view Page() {
 }
 
 view Masthead() {
+  var shows_guide = false
   var shows_colonies = false
 
   <header class="masthead">
     <h1>"The Ants Take Dictation"</h1>
     <p>"{game.colony.species.title} of " <i class="name">{letters(game.colony.name())}</i></p>
-    <nav><button on.click={@shows_colonies = true}>"Other colonies"</button></nav>
+    <nav>
+      <button on.click={@shows_guide = true}>"How to play"</button>
+      <button on.click={@shows_colonies = true}>"Other colonies"</button>
+    </nav>
   </header>
+  if @shows_guide { <Guide on.close={@shows_guide = false}/> }
   if @shows_colonies { <Colonies on.close={@shows_colonies = false}/> }
 }
 

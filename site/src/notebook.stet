@@ -1,4 +1,5 @@
 // The player's copy of every word that the ants have spelled.
+import ./colonies { reputation }
 import ./game
 import ./sounds { Word, dotted }
 import ./tracing { TraceableWord }
@@ -8,6 +9,7 @@ pub view Notebook() {
 
   <section class="paper notebook" aria-label="Notebook">
     <h2>"Notebook"</h2>
+    <p class="advice">"Each sign is a syllable. {reputation(game.colony.species)}"</p>
     <ol class="dictated">
       for at, word in game.visit.notebook key at { <Entry word={word}/> }
       if stage == :dictating {

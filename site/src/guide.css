@@ -1,0 +1,13 @@
+.guide { width: 36rem }
+
+.samples {
+  --sign-height: 4.4rem;
+  display: flex;
+  justify-content: space-around;
+  gap: 0.6rem;
+  padding: 0 0.6rem 0.8rem;
+  border-radius: 0.7rem;
+  background: var(--secondary);
+}
+
+.sample { display: grid; align-content: start; justify-items: center; text-align: center }
