@@ -48,7 +48,11 @@ main { display: grid; grid-template-columns: minmax(0, 1fr) 23rem; gap: 1rem; al
 .field, aside { display: grid; grid-template-columns: minmax(0, 1fr); gap: 1rem }
 .field { container-type: inline-size }
 
+/* The ants stay in sight while a long notebook is scrolled. */
+.field { position: sticky; top: 0.75rem }
+
 @media (max-width: 58rem) {
+  .field { position: static }
   .page { padding-inline: 0.6rem }
   main { grid-template-columns: minmax(0, 1fr) }
 }
@@ -79,6 +83,12 @@ main { display: grid; grid-template-columns: minmax(0, 1fr) 23rem; gap: 1rem; al
 .paper > header > button { margin-left: auto }
 .signs { display: flex; gap: 0.3rem }
 .advice { color: var(--muted-foreground) }
+
+@media (max-width: 34rem) {
+  .masthead { column-gap: 0.4rem }
+  .masthead button { padding-inline: 0.5rem; font-size: 0.8rem }
+  .desk > header:has(button) h2 { width: 100% }
+}
 
 .inked {
   display: block;

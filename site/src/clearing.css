@@ -11,7 +11,7 @@
 .clearing :global(canvas) {
   display: block;
   width: 100%;
-  height: clamp(44cqw, 100svh - 22.5rem, 60cqw);
+  height: clamp(44cqw, 100svh - 20rem, 60cqw);
 }
 
 .clearing :global(canvas.drafting) { cursor: crosshair; touch-action: none }

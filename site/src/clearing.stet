@@ -8,9 +8,11 @@ live spelled = game.visit.script.spell(game.word_on_sand)
 
 live scene = match game.visit.stage() {
   :dictating => Scene { signs: @spelled }
-  :writing => Scene { signs: game.draft, has_queen: true, is_draft: true }
+  :reading(_) => Scene { signs: @spelled, has_queen: true }
+  // The queen steps out, since on a phone she would be standing on the strokes.
+  :writing => Scene { signs: game.draft, is_draft: true }
   :marked(_) => Scene { signs: @spelled, glosses: glosses(), has_queen: true }
-  else => Scene { signs: @spelled, has_queen: true }
+  :finished => Scene { signs: @spelled, has_queen: true, is_festive: game.visit.is_passed() }
 }
 
 live caption = match game.visit.stage() {

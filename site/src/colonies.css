@@ -24,5 +24,6 @@
   border-radius: 0;
 }
 
+.advice { margin-top: 1rem }
 .past .badge { margin-left: auto }
 .species:hover, .past:hover { background: var(--accent) }

@@ -11,3 +11,4 @@
 }
 
 .sample { display: grid; align-content: start; justify-items: center; text-align: center }
+li { margin-block: 0.4rem }

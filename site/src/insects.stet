@@ -21,7 +21,7 @@ table shell_color(species: Species) -> Str {
 }
 
 // Making a path is slow, so these are made once and shared by every ant.
-pub type Anatomy { body: Path2D, gloss: Path2D, gait: List<Path2D>, color: Text }
+pub type Anatomy { body: Path2D, gloss: Path2D, load: Path2D, gait: List<Path2D>, color: Text }
 
 pub fn Anatomy.new(species: Species) -> Anatomy {
   Anatomy {
@@ -29,6 +29,7 @@ pub fn Anatomy.new(species: Species) -> Anatomy {
       oval(-2.9, 0.0, 2.3, 1.65) + oval(0.7, 0.0, 1.8, 0.85) + oval(3.4, 0.0, 1.35, 1.2)
     ),
     gloss: Path2D(oval(-2.9, -0.55, 1.2, 0.42) + oval(3.4, -0.4, 0.6, 0.3)),
+    load: Path2D("M4.2 0C5 -5 10 -4.5 11.5 -1C11 3 6 4.5 4.2 0"),
     gait: List.filled_by(steps_in_gait, step => Path2D(limbs(F64(step) / F64(steps_in_gait)))),
     color: shell_color(species),
   }
@@ -53,10 +54,21 @@ fn limbs(phase: F64) -> Text {
 }
 
 // `fidget` keeps the legs and feelers of an ant that's standing from being quite still.
-pub fn Anatomy.draw_worker(self, pen: CanvasRenderingContext2D, ant: Ant, fidget: F64) {
+pub fn Anatomy.draw_worker(
+  self,
+  pen: CanvasRenderingContext2D,
+  ant: Ant,
+  fidget: F64,
+  load_color: Str?,
+) {
   pen.save()
   pen.translate(ant.position.x, ant.position.y)
   @draw(pen, ant.heading, worker_scale, ant.mileage * 24.0 + fidget * ant.pace)
+  if load_color is some(color) {
+    pen.fill_style = color
+    pen.fill(@load)
+  }
+
   pen.restore()
 }
 

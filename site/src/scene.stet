@@ -8,6 +8,8 @@ pub data Scene {
   // The sound of each sign, to be written under it once it's no secret.
   glosses: List<Text> = [],
   has_queen: Bool = false,
+  // After a pass, the ants parade with petals.
+  is_festive: Bool = false,
   // A draft is seen from closer, and shows where strokes can go.
   is_draft: Bool = false,
 }

@@ -12,6 +12,7 @@ import ./swarm { Swarm }
 import ./vector { Vector }
 
 const every_stroke = Sign(Stroke.all).path()
+const petal_colors = ["#ee5f8f", "#ffffff", "#8f6fe0", "#ffc21f", "#4fa3e8"]
 
 // All that carries over from one frame to the next.
 pub type Show {
@@ -65,9 +66,19 @@ pub fn Show.draw(self, pen: CanvasRenderingContext2D, pixel_ratio: F64) {
   pen.line_join = :round
   pen.draw_image(@backdrop, -ground.width / 2.0, -ground.height / 2.0, ground.width, ground.height)
   for slot in 0..@scene.signs.size { @draw_trails(pen, slot) }
-  for ant in @swarm.ants { @anatomy.draw_worker(pen, ant, @clock * 2.5) }
-  for slot in 0..@scene.glosses.size { @draw_gloss(pen, slot) }
   if @entrance > 0.01 { @draw_queen(pen) }
+  for number, ant in @swarm.ants {
+    load = if ant.post is none { @load_color(number) } else { none }
+    @anatomy.draw_worker(pen, ant, @clock * 2.5, load)
+  }
+
+  for slot in 0..@scene.glosses.size { @draw_gloss(pen, slot) }
+}
+
+// Some of the marching ants carry a scrap of leaf.
+fn Show.load_color(self, ant_number: Int) -> Str? {
+  if @scene.is_festive { return petal_colors[ant_number % petal_colors.size] }
+  if ant_number % 6 == 0 { "#6fa832" } else { none }
 }
 
 // The ants wear a trail into the sand, which keeps a sign clear when it's small.

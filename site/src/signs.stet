@@ -8,6 +8,9 @@ pub type Sign { bits: u32 }
 
 pub Sign is Json
 
+// Every stroke that a body can have.
+pub const wheel = Sign(Stroke.all).body()
+
 pub fn Sign.blank() -> Sign { Sign { bits: 0 } }
 
 pub fn Sign.new(strokes: [Stroke]) -> Sign {

@@ -38,7 +38,7 @@ pub fn Swarm.new(take rng: Rng) -> Swarm {
 
 fn Swarm.hatch(edit self) {
   ring_angle = @rng.float() * tau
-  lane = @rng.float().powi(3) * 1.6
+  lane = @rng.float().powi(2) * 1.8
   @ants.push(Ant {
     position: ring_point(ring_angle, lane + 0.6, @sign_count),
     heading: ring_angle + pi,
@@ -115,10 +115,11 @@ fn Ant.turn_to(edit self, heading: F64, seconds: F64) {
   @heading += ((heading - @heading + pi).floor_mod(tau) - pi) * min(seconds * 12.0, 1.0)
 }
 
-// The ring is a rounded box with a few bends in it, like the cartouche around a pharaoh's name.
+// The ring is a rounded box with a few bends in it, like the cartouche around a pharaoh's name. It
+// keeps well clear of a short word, or its ants could be taken for strokes.
 fn ring_point(angle: F64, lane: F64, sign_count: Int) -> Vector {
   ray = Vector.toward(angle)
-  half_width = max(F64(sign_count) * layout.sign_pitch / 2.0 + 0.75, 3.0)
-  reach = ((ray.x / half_width).powi(4) + (ray.y / 3.05).powi(4)).pow(-0.25)
+  half_width = F64(max(sign_count, 3)) * layout.sign_pitch / 2.0 + 0.9
+  reach = ((ray.x / half_width).powi(4) + (ray.y / 3.15).powi(4)).pow(-0.25)
   ray * (reach + lane + 0.08 * (angle * 9.0 + lane * 5.0).sin())
 }

@@ -10,6 +10,7 @@
 .in-use { position: sticky; bottom: 0.5rem }
 
 .overlay { --sign-height: 6.6rem; padding: 0.2rem; border-radius: 0.4rem; background: white }
+.guide { stroke: #e2e4dc; stroke-width: 0.05 }
 .under { stroke: #f2a03d; stroke-width: 0.3 }
 .over { stroke: #17559c; stroke-width: 0.13 }
 .tools { display: flex; flex-wrap: wrap; gap: 0.25rem }

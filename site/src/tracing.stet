@@ -2,7 +2,7 @@
 import icons { Icon }
 import ./game
 import ./ink { Inked, frame }
-import ./signs { Sign }
+import ./signs { Sign, wheel }
 
 data Sheet {
   // The sign that was traced, and the tracing as it lies now.
@@ -52,6 +52,7 @@ pub view TracingPaper() {
     tabindex="-1"
   >
     <svg class="inked overlay" viewBox={frame} aria-hidden="true">
+      <path class="guide" d={wheel.path()}/>
       if @sheet?.beneath is some(beneath) { <path class="under" d={beneath.path()}/> }
       if @sheet is some(sheet) { <path class="over" d={sheet.tracing.path()}/> }
     </svg>

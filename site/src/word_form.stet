@@ -37,7 +37,7 @@ pub view WordForm(label: Str, verb: Str, on.word: Word) {
         <button
           type="button"
           class.vowel={sound is :vowel(_)}
-          class.unheard={not game.visit.has_heard(sound)}
+          class.unheard={game.visit.stage() == :dictating and not game.visit.has_heard(sound)}
           on.click={@text += sound.letter()}
         >
           {sound.letter()}

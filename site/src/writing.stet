@@ -4,11 +4,9 @@ import ./drafting { Spot }
 import ./exam { words_to_read }
 import ./game
 import ./reading { Heading }
-import ./signs { Sign }
+import ./signs { Sign, wheel }
 import ./sounds { letters }
 import ./strokes { Stroke }
-
-const wheel = Sign(Stroke.all.filter(stroke => not stroke.is_mark()))
 
 pub view Writing() {
   var shows_trays = false
