@@ -30,7 +30,6 @@ pub view Clearing() {
     <Sand
       colony={game.colony}
       scene={@scene}
-      label="Ants forming signs: {@scene.signs.map(sign => sign.description()).join("; ")}"
       on.trace={game.lay(value)}
       on.tap={game.toggle(value)}
     />

@@ -20,7 +20,8 @@ test "a reload gives back no words and no answers" {
   shown = tab.name_of(css("canvas"))
   answer(tab, "a")
   tab.reload()
-  expect tab.is_visible("Not quite.") and tab.name_of(css("canvas")) == shown
+  expect tab.is_visible("Not quite.")
+    and tab.name_of(css("canvas")) == "{shown}. From the left, they say to, su"
 }
 
 test "a second tab can't be used to dictate during the exam" {
@@ -74,4 +75,12 @@ test "a damaged journal is treated as an empty one" {
   tab.reload()
   dictate(tab, "pa")
   expect tab.texts(css(".dictated .word")) == ["na·tu·ki", "pa"]
+}
+
+test "the game can be played when nothing can be saved" {
+  tab = open_colony("wood-7")
+  tab.set_storage_full(true)
+  dictate(tab, "pa")
+  dictate(tab, "mi")
+  expect tab.texts(css(".dictated .word")) == ["na·tu·ki", "pa", "mi"]
 }

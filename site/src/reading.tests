@@ -51,3 +51,11 @@ test "every reading that the script allows is accepted, and no other" {
   expect tab.texts(css(".mark")) == ["✓", mark]
   expect tab.has_text(css("#verdict"), "These signs say “pumok”, “pumoka” or “pumoko”.")
 }
+
+test "the sounds that are given under the signs follow the script's direction" {
+  tab = open_colony("weaver-2")
+  sit_exam(tab)
+  expect not tab.name_of(css("canvas")).contains("From the left")
+  answer(tab, "napo")
+  expect tab.name_of(css("canvas")).ends_with("From the left, they say po, na")
+}

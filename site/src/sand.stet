@@ -7,7 +7,7 @@ import ./show { Show }
 import ./vector { Vector }
 
 // Give this a key that changes with the colony, since the ground is painted just once.
-pub view Sand(colony: Colony, scene: Scene, label: Str, on.trace: Spot, on.tap: Spot) {
+pub view Sand(colony: Colony, scene: Scene, on.trace: Spot, on.tap: Spot) {
   var pointer: Vector? = none
   var gesture: Gesture? = none
   var camera: Camera? = none
@@ -58,7 +58,7 @@ pub view Sand(colony: Colony, scene: Scene, label: Str, on.trace: Spot, on.tap: 
   <canvas
     class.drafting={scene.is_draft}
     role="img"
-    aria-label={label}
+    aria-label={scene.description()}
     on.mount={await perform(element)}
     on.pointerdown={press(event)}
     on.pointermove={drag(event)}

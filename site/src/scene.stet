@@ -14,6 +14,16 @@ pub data Scene {
   is_draft: Bool = false,
 }
 
+// The scene in words, for someone who can't see it.
+pub fn Scene.description(self) -> Text {
+  shapes = "Ants forming signs: {@signs.map(sign => sign.description()).join("; ")}"
+  if @glosses.is_empty() {
+    shapes
+  } else {
+    "{shapes}. From the left, they say {@glosses.join(", ")}"
+  }
+}
+
 // The pixels to a unit at which the scene just fits a window of this size.
 pub fn Scene.zoom(self, size: Vector) -> F64 {
   if @is_draft { return min(size.x / 6.0, size.y / 5.7) }

@@ -83,5 +83,17 @@ test "the word passes only if every stroke is right, and the signs are in order"
   assemble(tab, "Right sign", right)
   tab.click("Hand it in")
   expect tab.texts(css(".mark")) == ["✗", "✗", "✗", mark]
-  expect drafted(tab) == "{nu}; {p}"
+  expect drafted(tab) == "{nu}; {p}. From the left, they say nu, pa"
+}
+
+test "a double click doesn't skip a verdict" {
+  tab = at_last_question()
+  tab.click("Strokes as buttons")
+  assemble(tab, "Left sign", "top spoke")
+  assemble(tab, "Right sign", "top spoke")
+  tab.click("Strokes as buttons")
+  box = tab.bounding_box("Hand it in")
+  tab.point_at("Hand it in", box.width / 2.0, box.height - 2.0)
+  tab.double_click("Hand it in")
+  expect tab.is_visible("Not quite.")
 }
