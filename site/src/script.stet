@@ -53,6 +53,9 @@ pub fn Script.sign(self, syllable: Syllable) -> Sign { @chart[place_of(syllable)
 // The sounds of a word that get written. A vanishing vowel is lost if it ends the word and follows
 // a consonant.
 pub fn Script.written(self, word: [Sound]) -> Word {
+  claim result == word or any vowel in @vanishing { word == result + [Sound.vowel(vowel)] }
+  claim result == word or result.last() is some(:consonant(_))
+
   match word {
     [.., :consonant(_), :vowel(vowel)] if @vanishing.has(vowel) => word[..word.size - 1]
     else => word
