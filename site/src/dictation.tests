@@ -66,3 +66,12 @@ test "seeing a word again is free, and the ants stop after six" {
   tab.click("pi")
   expect signs_on_sand(tab, 1) == [pi]
 }
+
+test "the notebook inks a sign where its strokes lie" {
+  tab = open_colony("wood-7")
+
+  // This is na: a clockwise curve from the right to the bottom, the roof, and half a wall.
+  curve = "M1.000 0.000A1 1 0 0 1 0.707 0.707A1 1 0 0 1 0.000 1.000"
+  lines = "M-1.000 -1.000L0.000 -1.000M0.000 -1.000L1.000 -1.000M1.000 -1.000L1.000 0.000"
+  expect tab.attribute(css(".traceable:first-child path"), "d") == "{curve}{lines}"
+}

@@ -1,5 +1,5 @@
 import test_tabs { css }
-import ./player { dictate, finish, open_colony }
+import ./player { assemble, dictate, finish, open_colony, read_all }
 
 with test_tabs
 
@@ -41,4 +41,23 @@ test "a weaver colony's quirks are all explained" {
     with_a = tab.name_of(css(".chart tbody tr:nth-child({row}) td:nth-of-type(2) svg"))
     expect with_a.contains("left accent") == (row <= 3)
   }
+}
+
+test "four right answers earn the top title" {
+  tab = open_colony("wood-7")
+  read_all(tab, ["tosu", "pumoka", "simano"])
+  tab.click("Strokes as buttons")
+  assemble(tab, "Left sign", "lower left curve, upper right wall, lower right wall, right floor")
+  assemble(tab, "Left sign", "left hook, ring beneath, right hook")
+  assemble(tab, "Right sign", "upper right slant, upper left curve, lower left curve, right roof")
+  tab.click("Hand it in")
+  tab.click("See your result")
+  expect tab.texts(css(".score")) == ["4 of 4. The queen names you Royal Scribe."]
+}
+
+test "two right answers lead to another colony of the same species" {
+  tab = open_colony("wood-7")
+  finish(tab, ["tosu", "pumoka", "a"])
+  tab.click("Next colony: Wood ants")
+  expect tab.address().starts_with("/?colony=wood-") and tab.is_visible("Sit the exam")
 }
