@@ -26,6 +26,21 @@ test "with reduced motion the ants still form the word" {
   expect signs_on_sand(tab, 2) == [po, pi]
 }
 
+test "a word of four signs is formed in full, on a wide screen and on a phone" {
+  set_time_limit(120s)
+  tab = open_colony("wood-7")
+  dictate(tab, "pipoppi")
+  expect signs_on_sand(tab, 4) == [pi, po, p, pi]
+  tab.resize(340, 700, pixel_ratio: 2.0)
+  expect signs_on_sand(tab, 4, units_wide: 12.1) == [pi, po, p, pi]
+
+  // The view closes in on a shorter word, and has to draw back again for a long one.
+  dictate(tab, "popi")
+  expect signs_on_sand(tab, 2) == [po, pi]
+  dictate(tab, "popipipo")
+  expect signs_on_sand(tab, 4, units_wide: 12.1) == [po, pi, pi, p]
+}
+
 test "a word can be tapped out, and the keys show what's still unheard" {
   tab = open_colony("wood-7")
   expect tab.texts(css(".unheard")) == ["p", "m", "s", "o"]

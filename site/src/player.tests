@@ -22,11 +22,16 @@ pub fn noted(tab: BrowserTab, word: Str) -> List<Text> {
 }
 
 // Lets the ants settle, and reads their signs from the canvas's pixels. `units_high` is how much of
-// the sand is in view.
-pub fn signs_on_sand(tab: BrowserTab, count: Int, units_high: F64 = 7.4) -> List<Text> {
+// the sand is in view. On a narrow screen it's the width that sets the scale, so give `units_wide`.
+pub fn signs_on_sand(
+  tab: BrowserTab,
+  count: Int,
+  units_high: F64 = 7.4,
+  units_wide: F64? = none,
+) -> List<Text> {
   wait(6s)
   box = tab.bounding_box(css("canvas"))
-  zoom = box.height / units_high
+  zoom = units_wide.map(units => box.width / units) else (box.height / units_high)
   List.filled_by(count, slot => {
     x = box.width / 2.0 + F64(2 * slot + 1 - count) * 1.4 * zoom
     strokes = Stroke.all.filter(stroke => [0.5, 0.3, 0.7].all(fraction => {

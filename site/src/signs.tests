@@ -19,6 +19,19 @@ test "a stroke turns and flips as its picture would" {
   }
 }
 
+// A screen reader and the other tests know a stroke only by its name.
+test "a stroke lies where its name says" {
+  stroke = each(Stroke.all)
+  name = stroke.label()
+  middle = (stroke.point_at(0.25) + stroke.point_at(0.75)) / 2.0
+  is_high = ["top", "upper", "roof", "accent", "above"].any(word => name.contains(word))
+  is_low = ["bottom", "lower", "floor", "hook", "beneath"].any(word => name.contains(word))
+  expect (middle.x < -0.1, middle.x > 0.1) == (name.contains("left"), name.contains("right"))
+  expect (middle.y < -0.1, middle.y > 0.1) == (is_high, is_low)
+  expect (stroke.course is :arc(_, _, _, _))
+    == ["curve", "hook", "ring"].any(it => name.contains(it))
+}
+
 // If one stroke could hide under the others, two different signs could be drawn alike. No line is
 // drawn more than 0.3 wide, so none covers what's 0.15 from its middle.
 test "every stroke has a part that's clear of all the others" {
