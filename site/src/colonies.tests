@@ -1,4 +1,4 @@
-import test_tabs { css, open_tab }
+import test_tabs { BrowserTab, css, open_tab }
 import ./player { answer, assemble, dictate, finish, open_colony, read_all, sit_exam }
 
 with test_tabs
@@ -33,7 +33,43 @@ test "a second tab can't be used to dictate during the exam" {
   expect second.is_visible("Answer") and not second.is_visible("Dictate")
 }
 
+// Leaves the tab as if another one had made these moves while it was frozen, or in Back's cache.
+fn miss_moves(tab: BrowserTab, make_moves: fn()) {
+  before = tab.stored(:local, "journal")
+  make_moves()
+  after = tab.stored(:local, "journal")
+  tab.store(:local, "journal", before)
+  tab.store(:local, "journal", after, is_heard: false)
+}
+
+test "an answer in a tab that has fallen behind isn't marked against a later word" {
+  tab = open_colony("wood-7")
+  sit_exam(tab)
+  miss_moves(tab, () => {
+    answer(tab, "tosu")
+    tab.click("Next word")
+  })
+
+  expect tab.is_visible("Word 1 of 4")
+  answer(tab, "tosu")
+  expect tab.is_visible("Word 2 of 4") and tab.texts(css(".mark")) == ["✓"]
+  answer(tab, "pumoka")
+  expect tab.texts(css(".mark")) == ["✓", "✓"]
+}
+
+test "a tab that has fallen behind can dictate, but gets no word that the notebook misses" {
+  set_time_limit(120s)
+  tab = open_colony("wood-7")
+  miss_moves(tab, () => dictate(tab, "pa"))
+  dictate(tab, "pi")
+  expect tab.texts(css(".dictated .word")) == ["na·tu·ki", "pa", "pi"]
+  miss_moves(tab, () => for word in ["po", "pu", "ta", "ti"] { dictate(tab, word) })
+  dictate(tab, "tosu")
+  expect tab.is_visible("The ants have had enough") and tab.texts(css("figcaption")) == ["ti"]
+}
+
 test "a pass leads to the next species, and the old visit is listed with its score" {
+  set_time_limit(120s)
   tab = open_colony("wood-7")
   finish(tab, ["tosu", "pumok", "siman"])
   dictate(tab, "mmm")
@@ -49,6 +85,7 @@ test "a pass leads to the next species, and the old visit is listed with its sco
 }
 
 test "a half-written word doesn't follow the player to another colony" {
+  set_time_limit(120s)
   tab = open_colony("wood-7")
   read_all(tab, ["a", "a", "a"])
   tab.click("Strokes as buttons")

@@ -3,7 +3,6 @@ import router
 import storage
 import ./colony { Colony, Species, colonies_per_species }
 import ./drafting { Spot }
-import ./exam { words_to_read }
 import ./journal { Journal }
 import ./signs { Sign }
 import ./sounds { Word }
@@ -42,15 +41,13 @@ var requested: Word? = none
 
 pub live is_in_exam = @visit.stage() is not :dictating | :finished
 
-pub live word_on_sand = match @visit.stage() {
-  :dictating => @requested else @visit.notebook[@visit.notebook.size - 1]
-  :reading(question) | :marked(question) => @visit.paper[question]
-  :writing => @visit.paper[words_to_read]
-  :finished => @requested else @visit.notebook[0]
-}
+pub live word_on_sand = @visit.word_on_sand(@requested)
 
 pub fn play(move: Move) {
-  if not @visit.allows(move) { return }
+  // A tab that was frozen has missed other tabs' moves, and may be answering an earlier question.
+  seen = @visit.stage()
+  @saved.read_again()
+  if @visit.stage() != seen or not @visit.allows(move) { return }
   @requested = none
   here = @colony
   @saved.change(journal => journal.note(here, move))

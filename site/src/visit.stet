@@ -84,6 +84,25 @@ pub fn Visit.play(edit self, move: Move) {
   }
 }
 
+// The word that the ants are showing, or that's to be written, if the player has asked for this
+// one.
+pub fn Visit.word_on_sand(self, requested: Word?) -> Word {
+  // Before the exam they show only what's in the notebook, so no exam word has ever been shown.
+  claim if @paper.is_empty() { @notebook.has(result) }
+
+  // During it they show the word that the answer is marked against.
+  claim if @stage() is :reading(_) | :writing { result == @paper[@answers.size] }
+  claim if @stage() is :marked(_) { result == @paper[@answers.size - 1] }
+
+  match @stage() {
+    :dictating if requested is some(word) and @notebook.has(word) => word
+    :dictating => @notebook[@notebook.size - 1]
+    :reading(question) | :marked(question) => @paper[question]
+    :writing => @paper[words_to_read]
+    :finished => requested else @notebook[0]
+  }
+}
+
 pub fn Visit.has_heard(self, sound: Sound) -> Bool { @notebook.any(word => word.has(sound)) }
 
 // Whether each answer so far was right.
