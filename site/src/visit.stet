@@ -31,13 +31,38 @@ pub type Visit {
       @script.spell(@paper[earlier]) != @script.spell(@paper[later])
     }
   }
+  // The notebook opens with the colony's name, and no word costs patience twice.
+  claim @notebook[0] == @colony.name()
+  claim every later in 0..@notebook.size {
+    every earlier in 0..later { @notebook[earlier] != @notebook[later] }
+  }
+  // The first three answers are readings, and the last is written.
+  claim every at, answer in @answers { (answer is :reading(_)) == (at < 3) }
+  // The script never changes, so a word is spelled the same way for the whole visit.
+  claim every method { @colony == old @colony and identical(@script, old @script) }
+  // A word stays in its place in the notebook, and an answer can't be taken back.
+  claim every method {
+    every at, word in old @notebook { @notebook.get(at) == word }
+  }
+  claim every method {
+    every at, answer in old @answers { @answers.get(at) == answer }
+  }
+  // Once the paper is set it stays as it is, and nothing more is dictated.
+  claim every method {
+    if not old @paper.is_empty() { @paper == old @paper and @notebook == old @notebook }
+  }
 
 pub fn Visit.new(colony: Colony) -> Visit {
+  claim result.colony == colony and identical(result.script, colony.script())
+  claim result.notebook == [colony.name()] and result.stage() == :dictating
+
   Visit { colony, script: colony.script(), notebook: [colony.name()] }
 }
 
 // The same moves always lead to the same visit, so they're all that has to be remembered.
 pub fn Visit.replay(colony: Colony, moves: [Move]) -> Visit {
+  claim result.colony == colony and identical(result.script, colony.script())
+
   var visit = Visit(colony)
   for move in moves { visit.play(move) }
 
@@ -45,6 +70,14 @@ pub fn Visit.replay(colony: Colony, moves: [Move]) -> Visit {
 }
 
 pub fn Visit.stage(self) -> Stage {
+  claim (result == :dictating) == @paper.is_empty()
+
+  // The question that's put is the first without an answer, and a verdict is on the latest.
+  claim if result is :reading(question) { question == @answers.size < 3 }
+  claim if result == :writing { @answers.size == 3 }
+  claim if result is :marked(question) { 0 <= question == @answers.size - 1 }
+  claim if result == :finished { @answers.size == 4 }
+
   if @paper.is_empty() { return :dictating }
   if @question == paper_size { return :finished }
   if @question < @answers.size { return :marked(@question) }
@@ -54,6 +87,15 @@ pub fn Visit.stage(self) -> Stage {
 pub fn Visit.words_left(self) -> Int { @colony.species.patience + 1 - @notebook.size }
 
 pub fn Visit.allows(self, move: Move) -> Bool {
+  claim result == match move {
+    :dictate(word) =>
+      @paper.is_empty() and @notebook.size <= @colony.species.patience and not @notebook.has(word)
+    :sit_exam => @paper.is_empty()
+    :answer(:reading(_)) => @stage() is :reading(_)
+    :answer(:writing(_)) => @stage() == :writing
+    :go_on => @stage() is :marked(_)
+  }
+
   match (@stage(), move) {
     (:dictating, :dictate(word)) => @words_left() > 0 and not @notebook.has(word)
     (:dictating, :sit_exam) => true
@@ -66,11 +108,26 @@ pub fn Visit.allows(self, move: Move) -> Bool {
 
 // A move that isn't allowed does nothing.
 pub fn Visit.play(edit self, move: Move) {
-  // The script never changes, so a word is spelled the same way for the whole visit.
-  claim identical(@script, old @script)
+  spec is_allowed = (old self).allows(move)
+  claim if not is_allowed { identical(self, old self) }
 
-  // An answer can't be taken back.
-  claim every at, answer in old @answers { @answers.get(at) == answer }
+  // A word or an answer is taken down just as it was given, and no other move adds one.
+  claim @notebook
+    == if is_allowed and move is :dictate(word) { old @notebook + [word] } else { old @notebook }
+  claim @answers
+    == if is_allowed and move is :answer(answer) { old @answers + [answer] } else { old @answers }
+
+  // Each question gets a verdict, and each verdict leads to the next question.
+  claim if is_allowed {
+    @stage() == match move {
+      :dictate(_) => Stage.dictating
+      :sit_exam => :reading(0)
+      :answer(_) => :marked(old @answers.size)
+      :go_on if @answers.size < 3 => :reading(@answers.size)
+      :go_on if @answers.size == 3 => :writing
+      :go_on => :finished
+    }
+  }
 
   if not @allows(move) { return }
   match move {
