@@ -117,6 +117,9 @@ pub fn Visit.play(edit self, move: Move) {
   claim @answers
     == if is_allowed and move is :answer(answer) { old @answers + [answer] } else { old @answers }
 
+  // A mark that's been given stands.
+  claim every question, mark in (old self).marks() { @marks().get(question) == mark }
+
   // Each question gets a verdict, and each verdict leads to the next question.
   claim if is_allowed {
     @stage() == match move {
@@ -162,10 +165,41 @@ pub fn Visit.word_on_sand(self, requested: Word?) -> Word {
 
 pub fn Visit.has_heard(self, sound: Sound) -> Bool { @notebook.any(word => word.has(sound)) }
 
+// What the brief asks of the examiner: a reading has to be spelled as the word on the paper is, and
+// a written word has to have its signs.
+spec fn deserves_mark(visit: Visit, question: Int) -> Bool {
+  shown = visit.script.spell(visit.paper[question])
+  match visit.answers[question] {
+    :reading(reading) => visit.script.spell(reading) == shown
+    :writing(signs) => signs == shown
+  }
+}
+
+spec fn marks_deserved(visit: Visit) -> Int {
+  range_list(0, visit.answers.size).count(question => deserves_mark(visit, question))
+}
+
 // Whether each answer so far was right.
 pub fn Visit.marks(self) -> List<Bool> {
+  claim result.size == @answers.size
+  claim every question, mark in result { mark == deserves_mark(self, question) }
+
+  // Nobody loses a mark for giving the very word that was set.
+  claim every question, answer in @answers {
+    if answer == :reading(@paper[question]) { result[question] }
+  }
+
   List.filled_by(@answers.size, at => exam.is_right(@script, @paper[at], @answers[at]))
 }
 
-pub fn Visit.score(self) -> Int { @marks().count(is_right => is_right) }
-pub fn Visit.is_passed(self) -> Bool { @stage() == :finished and @score() >= exam.pass_mark }
+pub fn Visit.score(self) -> Int {
+  claim result == marks_deserved(self)
+
+  @marks().count(is_right => is_right)
+}
+
+pub fn Visit.is_passed(self) -> Bool {
+  claim result == (@stage() == :finished and marks_deserved(self) >= 3)
+
+  @stage() == :finished and @score() >= exam.pass_mark
+}

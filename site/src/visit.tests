@@ -32,6 +32,23 @@ test "an exam is three readings and a writing, each answered once" {
   expect visit.marks() == [true, false, true, true] and visit.score() == 3
 }
 
+test "any three right answers pass, but not before the exam is over" {
+  is_right = [each(false, true), each(false, true), each(false, true), each(false, true)]
+  var visit = Visit.replay(wood, [:sit_exam])
+  for question, text in ["tosu", "pumok", "simana"] {
+    visit.play(:answer(:reading(parse(if is_right[question] { text } else { "tos" }))))
+    visit.play(:go_on)
+  }
+
+  signs = visit.script.spell(parse("nupa"))
+  visit.play(:answer(:writing(if is_right[3] { signs } else { signs.reversed() })))
+  expect not visit.is_passed()
+  visit.play(:go_on)
+  right = is_right.count(it => it)
+  expect visit.marks() == is_right and visit.score() == right
+  expect visit.is_passed() == (right >= 3)
+}
+
 test "dictating the words of the exam gets a different exam" (colony: Colony) {
   leaked = Visit.replay(colony, [:sit_exam]).paper
   visit = Visit.replay(colony, leaked.map(word => Move.dictate(word)) + [Move.sit_exam])
