@@ -14,6 +14,8 @@ pub type Script {
   claim every later in 0..@chart.size {
     every earlier in 0..later { @chart[earlier] != @chart[later] }
   }
+  // A sign with no strokes would leave no trace, and two words could then look alike.
+  claim every sign in @chart { not sign.is_blank() }
 
 // The chart has a row for each consonant and a column for each vowel, and a first one for neither.
 const chart_columns = 5
@@ -32,16 +34,25 @@ fn syllable_at(place: Int) -> Syllable {
   }
 }
 
-// This is the only way to make a script. It gives none if two syllables would share a sign.
+// This is the only way to make a script. It gives none if two syllables would share a sign, or if
+// one would have no strokes.
 pub fn Script.checked(
   sign_for: fn(Syllable) -> Sign,
   take vanishing: List<Vowel>,
   direction: Direction,
 ) -> Script? {
+  claim if result is some(script) {
+    script.vanishing == vanishing and script.direction == direction
+  }
+
+  claim if result is some(script) {
+    every syllable: Syllable { script.sign(syllable) == sign_for(syllable) }
+  }
+
   var chart = List<Sign>()
   for place in 0..chart_size {
     sign = sign_for(syllable_at(place))
-    if chart.has(sign) { return none }
+    if sign.is_blank() or chart.has(sign) { return none }
     chart.push(sign)
   }
 
@@ -55,6 +66,9 @@ pub fn Script.sign(self, syllable: Syllable) -> Sign { @chart[place_of(syllable)
 pub fn Script.written(self, word: [Sound]) -> Word {
   claim result == word or any vowel in @vanishing { word == result + [Sound.vowel(vowel)] }
   claim result == word or result.last() is some(:consonant(_))
+  claim if word is [.., :consonant(_), :vowel(vowel)] and @vanishing.has(vowel) {
+    result == word[..word.size - 1]
+  }
 
   match word {
     [.., :consonant(_), :vowel(vowel)] if @vanishing.has(vowel) => word[..word.size - 1]
@@ -64,6 +78,16 @@ pub fn Script.written(self, word: [Sound]) -> Word {
 
 // A word's signs as they lie on the sand, from left to right.
 pub fn Script.spell(self, word: [Sound]) -> List<Sign> {
+  // Each syllable that's written has its sign, and they run in the script's direction.
+  spec spoken = syllables(@written(word))
+  claim result.size == spoken.size
+  claim every at, syllable in spoken {
+    result[if @direction == :left_to_right { at } else { spoken.size - 1 - at }] == @sign(syllable)
+  }
+
+  claim every sign in result { not sign.is_blank() }
+  claim terminates
+
   @laid_out(syllables(@written(word)).map(syllable => @sign(syllable)))
 }
 

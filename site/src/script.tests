@@ -43,3 +43,12 @@ test "a script in which two syllables share a sign is refused" {
   script = Script.checked(it => if it == su { pi } else { plain_sign(it) }, [], :left_to_right)
   expect script is none
 }
+
+test "a script in which a sign has no strokes is refused" {
+  su = Syllable { consonant: :s, vowel: :u }
+  expect Script.checked(
+    it => if it == su { Sign.blank() } else { plain_sign(it) },
+    [],
+    :left_to_right,
+  ) is none
+}

@@ -14,6 +14,8 @@ pub const wheel = Sign(Stroke.all).body()
 pub fn Sign.blank() -> Sign { Sign { bits: 0 } }
 
 pub fn Sign.new(strokes: [Stroke]) -> Sign {
+  claim every stroke: Stroke { result.has(stroke) == strokes.has(stroke) }
+
   var sign = Sign.blank()
   for stroke in strokes { sign.set(stroke, true) }
 
@@ -23,8 +25,19 @@ pub fn Sign.new(strokes: [Stroke]) -> Sign {
 fn bit(stroke: Stroke) -> u32 { u32(1) << Int(stroke) }
 
 pub fn Sign.has(self, stroke: Stroke) -> Bool { (@bits & bit(stroke)) != 0 }
-pub fn Sign.is_blank(self) -> Bool { @bits == 0 }
-pub fn Sign.strokes(self) -> List<Stroke> { Stroke.all.filter(stroke => @has(stroke)) }
+
+pub fn Sign.is_blank(self) -> Bool {
+  claim result == every stroke in Stroke.all { not @has(stroke) }
+
+  @bits == 0
+}
+
+// All drawing starts from this list.
+pub fn Sign.strokes(self) -> List<Stroke> {
+  claim every stroke: Stroke { result.has(stroke) == @has(stroke) }
+
+  Stroke.all.filter(stroke => @has(stroke))
+}
 
 pub fn Sign.set(edit self, stroke: Stroke, is_drawn: Bool) {
   claim every other: Stroke {

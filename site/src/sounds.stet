@@ -42,6 +42,14 @@ pub fn syllables(word: [Sound]) -> List<Syllable> {
   // No sound is lost, added or moved.
   claim result.flat_map(syllable => syllable.sounds()) == word
 
+  // Every syllable has a sound, and a vowel is never parted from the consonant before it.
+  claim every syllable in result { syllable.consonant is not none or syllable.vowel is not none }
+  claim every at in 1..result.size {
+    result[at - 1].vowel is not none or result[at].consonant is not none
+  }
+
+  claim terminates
+
   last = last_syllable(word) else return []
   syllables(word[..word.size - last.sounds().size]) + [last]
 }
@@ -70,6 +78,8 @@ pub type Misheard = silence | unknown_letter(Text) | too_long
 
 // Reads what someone typed. Capitals are fine, and so are spaces, hyphens and dots between sounds.
 pub fn parse(text: Str) -> Word fails Misheard {
+  claim if succeeds { 1 <= syllables(result).size <= max_syllables }
+
   var word = List<Sound>()
   for char in text.chars {
     if char is ' ' | '-' | '.' | '·' { continue }
