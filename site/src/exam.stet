@@ -45,6 +45,7 @@ pub fn set_paper(edit rng: Rng, script: Script, notebook: [Word]) -> List<Word> 
   claim result.size == paper_size
   claim every word in result { is_new(script, word, notebook) }
   claim every at in 0..result.size { is_new(script, result[at], result[..at]) }
+  claim every at, word in result { syllables(word).size == syllable_counts[at] }
 
   var paper = List<Word>()
   while paper.size < paper_size {
@@ -58,6 +59,8 @@ pub fn set_paper(edit rng: Rng, script: Script, notebook: [Word]) -> List<Word> 
 // Of a few random words, this takes the one with the most syllables that haven't been seen, so that
 // the exam calls for the rules and not for copying.
 fn propose(edit rng: Rng, script: Script, notebook: [Word], earlier: [Word]) -> Word {
+  claim syllables(result).size == syllable_counts[earlier.size]
+
   question = earlier.size
 
   // The last word to be read shows off a vanishing vowel, if the script has one.
@@ -73,6 +76,8 @@ fn propose(edit rng: Rng, script: Script, notebook: [Word], earlier: [Word]) -> 
 }
 
 fn random_word(edit rng: Rng, length: Int, ending: Vowel?) -> Word {
+  claim if 0 <= length <= Consonant.all.size { syllables(result).size == length }
+
   var vowels = rng.sample(Vowel.all.filter(vowel => some(vowel) != ending), length)
   if ending is some(vowel) { vowels[length - 1] = vowel }
   var word = List<Sound>()

@@ -115,6 +115,18 @@ pub proof fn no_accidents(script: Script, a: [Sound], b: [Sound]) {
   claim if script.spell(a) == script.spell(b) and script.vanishing.is_empty() { a == b }
 }
 
+// A vanishing vowel leaves its consonant behind, so no reading is longer than the word that's
+// shown.
+pub proof fn one_sign_to_a_syllable(script: Script, word: [Sound]) {
+  claim script.spell(word).size == syllables(word).size
+
+  stem = script.written(word)
+  if stem != word {
+    prove stem[..stem.size - 1] == word[..word.size - 2]
+    prove syllables(stem).size == syllables(word[..word.size - 2]).size + 1
+  }
+}
+
 pub proof fn syllables_never_share_a_sign(script: Script, a: Syllable, b: Syllable) {
   claim (script.sign(a) == script.sign(b)) == (a == b)
 }

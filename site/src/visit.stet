@@ -1,8 +1,8 @@
 // One visit to a colony, from the first word that's dictated to the last that's marked.
 import ./colony { Colony }
-import ./exam { Answer, paper_size, words_to_read }
-import ./script { Script }
-import ./sounds { Sound, Word }
+import ./exam { Answer, paper_size, signs_to_write, words_to_read }
+import ./script { Script, one_sign_to_a_syllable }
+import ./sounds { Sound, Word, max_syllables, syllables }
 
 pub type Move = dictate(Word) | sit_exam | answer(Answer) | go_on
 
@@ -31,6 +31,9 @@ pub type Visit {
       @script.spell(@paper[earlier]) != @script.spell(@paper[later])
     }
   }
+  // An exam word fits the sand, and the last fits the draft.
+  claim every word in @paper { 1 <= syllables(word).size <= max_syllables }
+  claim @paper.is_empty() or syllables(@paper[3]).size == signs_to_write
   // The notebook opens with the colony's name, and no word costs patience twice.
   claim @notebook[0] == @colony.name()
   claim every later in 0..@notebook.size {
@@ -202,4 +205,19 @@ pub fn Visit.is_passed(self) -> Bool {
   claim result == (@stage() == :finished and marks_deserved(self) >= 3)
 
   @stage() == :finished and @score() >= exam.pass_mark
+}
+
+// The page refuses a reading that's too long, and a draft with a blank sign or too few signs. It
+// would be no use to mark an answer as right if it couldn't be given.
+pub proof fn right_answers_can_be_given(visit: Visit, question: Int, reading: Word) {
+  require 0 <= question < visit.paper.size
+
+  spec shown = visit.script.spell(visit.paper[question])
+  claim if visit.script.spell(reading) == shown { 1 <= syllables(reading).size <= max_syllables }
+  claim if question == 3 {
+    shown.size == signs_to_write and shown.all(sign => not sign.is_blank())
+  }
+
+  one_sign_to_a_syllable(visit.script, visit.paper[question])
+  one_sign_to_a_syllable(visit.script, reading)
 }
