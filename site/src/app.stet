@@ -14,6 +14,9 @@ import ./tracing { TracingPaper }
 import ./verdict { Verdict }
 import ./writing { Writing }
 
+// No handler can rewrite a visit, except by making a move.
+claim never uses Storage.set except [game.play]
+
 view Page() {
   <div class="page light">
     <Masthead/>
