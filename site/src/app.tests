@@ -1,7 +1,12 @@
-import test_tabs { css }
+import test_tabs { BrowserTab, css }
 import ./player { dictate, finish, open_colony }
 
 with test_tabs
+
+fn sample_signs(tab: BrowserTab, position: Int) -> List<Text> {
+  signs = ".sample:nth-child({position}) .inked"
+  List.filled_by(tab.count(css(signs)), at => tab.name_of(css("{signs}:nth-child({at + 1})")))
+}
 
 test "the guide opens and closes without losing a half-typed word" {
   tab = open_colony("garden-1")
@@ -9,11 +14,17 @@ test "the guide opens and closes without losing a half-typed word" {
   tab.type("Your word", "pat")
   tab.click("How to play")
   expect tab.texts(css(".sample i")) == ["k", "ka", "ki", "kiki"]
+  k = "right spoke, left spoke, upper right curve, left roof, lower left wall, upper left wall"
+  ka = "top spoke, bottom spoke, lower right curve, left roof, right roof, upper right wall"
+  expect sample_signs(tab, 1) == [k] and sample_signs(tab, 2) == [ka]
+  expect sample_signs(tab, 3) == ["{k}, ring beneath"]
+  expect sample_signs(tab, 4) == ["{k}, ring beneath", k]
   tab.press("escape")
   expect tab.count(css(".sample")) == 0 and tab.value("Your word") == "pat"
 }
 
 test "a whole visit fits a phone" {
+  set_time_limit(120s)
   tab = open_colony("leafcutter-5")
   tab.resize(340, 700)
   dictate(tab, "mamomumi")

@@ -1,5 +1,5 @@
 import test_tabs { BrowserTab, css, open_tab }
-import ./player { answer, assemble, dictate, finish, open_colony, read_all, sit_exam }
+import ./player { answer, assemble, dictate, finish, noted, open_colony, read_all, sit_exam }
 
 with test_tabs
 
@@ -82,6 +82,16 @@ test "a pass leads to the next species, and the old visit is listed with its sco
   expect tab.texts(css(".past .badge")) == ["4 words left", "3 of 4"]
   tab.click(css(".past", showing: "Wood ants"))
   expect tab.is_visible("How they write") and not tab.is_visible("Stay here")
+}
+
+test "an unfinished exam is listed under its own colony's signs" {
+  tab = open_colony("wood-7")
+  name = noted(tab, "na·tu·ki")
+  sit_exam(tab)
+  tab.visit("/?colony=garden-1")
+  tab.click("Other colonies")
+  expect tab.texts(css(".past .badge")) == ["In the exam"]
+  expect List.filled_by(3, at => tab.name_of(css(".past .inked:nth-child({at + 1})"))) == name
 }
 
 test "a half-written word doesn't follow the player to another colony" {

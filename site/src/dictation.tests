@@ -1,4 +1,4 @@
-import test_tabs { css }
+import test_tabs { css, wait }
 import ./player { dictate, noted, open_colony, signs_on_sand }
 
 with test_tabs
@@ -20,10 +20,28 @@ test "the ants form a dictated word, and the notebook gets a copy" {
 }
 
 test "with reduced motion the ants still form the word" {
+  set_time_limit(120s)
   tab = open_colony("wood-7")
   tab.set_reduced_motion(true)
   dictate(tab, "popi")
   expect signs_on_sand(tab, 2) == [po, pi]
+  tab.resize(340, 700, pixel_ratio: 2.0)
+  dictate(tab, "pipoppi")
+  expect signs_on_sand(tab, 4, units_wide: 12.1) == [pi, po, p, pi]
+}
+
+test "a trail is worn only where the ants stand" {
+  tab = open_colony("wood-7")
+  dictate(tab, "popi")
+  wait(6s)
+
+  // Each of these is the middle of a slant that only the other sign has.
+  box = tab.bounding_box(css("canvas"))
+  for (x, y) in [(-0.9, -0.5), (0.9, 0.5)] {
+    (across, down) =
+      (box.width / 2.0 + x * box.height / 7.4, box.height / 2.0 + y * box.height / 7.4)
+    expect tab.color_at(css("canvas"), across, down).g > 200
+  }
 }
 
 test "a word of four signs is formed in full, on a wide screen and on a phone" {

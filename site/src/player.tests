@@ -2,6 +2,7 @@
 import test_tabs { BrowserTab, css, in_row, open_blank_tab, wait }
 import ./signs { Sign }
 import ./strokes { Stroke }
+import ./vector { Vector }
 
 pub fn open_colony(code: Str) -> BrowserTab {
   tab = open_blank_tab()
@@ -33,20 +34,28 @@ pub fn signs_on_sand(
   box = tab.bounding_box(css("canvas"))
   zoom = units_wide.map(units => box.width / units) else (box.height / units_high)
   List.filled_by(count, slot => {
-    x = box.width / 2.0 + F64(2 * slot + 1 - count) * 1.4 * zoom
-    strokes = Stroke.all.filter(stroke => [0.5, 0.3, 0.7].all(fraction => {
-      point = stroke.point_at(fraction) * zoom
-      is_trodden(tab, x + point.x, box.height / 2.0 + point.y)
+    center = Vector(box.width / 2.0 + F64(2 * slot + 1 - count) * 1.4 * zoom, box.height / 2.0)
+
+    // A wall runs beside a curve, and a curve between a wall and a slant. These points part them.
+    strokes = Stroke.all.filter(stroke => [0.5, 0.15, 0.85, 0.38, 0.62].all(fraction => {
+      footing(stroke, fraction).any(point => is_ant(tab, center + point * zoom))
     }))
 
     Sign(strokes).description()
   })
 }
 
-// An ant is far darker than the sand, but a single pixel may fall between two of them.
-fn is_trodden(tab: BrowserTab, x: F64, y: F64) -> Bool {
-  nearby = [(0.0, 0.0), (2.0, 2.0), (-2.0, 2.0), (2.0, -2.0), (-2.0, -2.0)]
-  nearby.any(((dx, dy)) => tab.color_at(css("canvas"), x + dx, y + dy).g < 120)
+// A single pixel may fall between two ants, who stand a little to each side of a stroke in turn.
+fn footing(stroke: Stroke, fraction: F64) -> List<Vector> {
+  point = stroke.point_at(fraction)
+  ahead = Vector.toward((stroke.point_at(fraction + 0.001) - point).angle())
+  aside = Vector(-ahead.y, ahead.x) * 0.04
+  [0.0, -0.05, 0.05].flat_map(step => [point + ahead * step + aside, point + ahead * step - aside])
+}
+
+// An ant is far darker than the sand.
+fn is_ant(tab: BrowserTab, pixel: Vector) -> Bool {
+  tab.color_at(css("canvas"), pixel.x, pixel.y).g < 120
 }
 
 pub fn sit_exam(tab: BrowserTab) {

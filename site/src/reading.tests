@@ -1,5 +1,7 @@
-import test_tabs { css }
+import test_tabs { BrowserTab, css }
+import ./colony { Colony }
 import ./player { answer, dictate, noted, open_colony, signs_on_sand, sit_exam }
+import ./sounds { dotted, parse }
 
 with test_tabs
 
@@ -58,4 +60,41 @@ test "the sounds that are given under the signs follow the script's direction" {
   expect not tab.name_of(css("canvas")).contains("From the left")
   answer(tab, "napo")
   expect tab.name_of(css("canvas")).ends_with("From the left, they say po, na")
+}
+
+// Whether the word is in the page's text, or in what a screen reader is told of the sand.
+fn gives_away(tab: BrowserTab, word: Str) -> Bool {
+  told = tab.screen() + tab.name_of(css("canvas"))
+  told.contains(word) or told.contains(dotted(parse(word))) or told.contains("they say")
+}
+
+test "each question shows its own word, keeps it secret, and gets its own verdict" {
+  set_time_limit(120s)
+
+  // These weavers write from right to left, and lose the a of kusipa.
+  script = Colony { species: :weaver, number: 2 }.script()
+  tab = open_colony("weaver-2")
+  tab.resize(390, 800, pixel_ratio: 2.0)
+  sit_exam(tab)
+  for question, (word, reading, mark) in [
+    ("napo", "napo", "Right"),
+    ("sanoki", "kinosa", "Wrong"),
+    ("kusipa", "kusip", "Right"),
+  ] {
+    signs = script.spell(parse(word)).map(sign => sign.description())
+    expect tab.is_visible("Word {question + 1} of 4")
+    expect signs_on_sand(tab, signs.size) == signs and noted(tab, "?") == signs
+    expect not gives_away(tab, word) and tab.count(css(".rules, .chart")) == 0
+    answer(tab, reading)
+    expect gives_away(tab, word) and noted(tab, dotted(parse(word))) == signs
+    expect tab.is_visible(if mark == "Right" { "Right. The queen nods." } else { "Not quite." })
+    expect tab.name_of(css(".examined li:last-child .mark")) == mark
+    expect tab.count(css(".rules, .chart")) == 0
+    tab.click("Next word")
+  }
+
+  // The last word's secret is its signs.
+  expect tab.is_visible("Now write “minu”") and tab.texts(css("figcaption")) == ["Write mi·nu"]
+  expect tab.name_of(css("canvas")) == "Ants forming signs: no strokes; no strokes"
+  expect tab.count(css(".examined li")) == 3 and tab.count(css(".rules, .chart")) == 0
 }

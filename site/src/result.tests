@@ -3,6 +3,19 @@ import ./player { assemble, dictate, finish, open_colony, read_all }
 
 with test_tabs
 
+test "the queen's remark fits the score" {
+  for score in 0..=4 {
+    expect standing(score).ends_with("It takes three to pass.") == (score < 3)
+  }
+}
+
+test next_species {
+  :garden, true     => :wood
+  :leafcutter, true => :weaver
+  :weaver, true     => :weaver
+  :weaver, false    => :weaver
+}
+
 test "the end gives the score and the rules, and lets the ants spell freely" {
   tab = open_colony("wood-7")
   expect not tab.is_visible("How they write")

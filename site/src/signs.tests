@@ -32,6 +32,13 @@ test "a stroke lies where its name says" {
     == ["curve", "hook", "ring"].any(it => name.contains(it))
 }
 
+test "a sign is inked with all of its strokes, and no others" (sign: Sign) {
+  expect Stroke.all.filter(stroke => sign.path().contains(stroke.path())) == sign.strokes()
+}
+
+expect Stroke.right_hook.path()
+  == "M0.800 1.400A0.8 0.8 0 0 1 0.566 1.966A0.8 0.8 0 0 1 0.000 2.200"
+
 // If one stroke could hide under the others, two different signs could be drawn alike. No line is
 // drawn more than 0.3 wide, so none covers what's 0.15 from its middle.
 test "every stroke has a part that's clear of all the others" {

@@ -1,3 +1,4 @@
+import ./colony { Species }
 import ./sounds { parse, syllables }
 
 const wood = Colony { species: :wood, number: 7 }
@@ -11,6 +12,12 @@ test "the ants spell six words besides their name, and a repeat costs nothing" {
   for move in dictated(["ta", "ti", "ka", "ki", "ma"]) { visit.play(move) }
 
   expect visit.words_left() == 0 and visit.notebook.last() == parse("ki")
+}
+
+test "the two harder species spell only five" {
+  (species, patience) = each((Species.garden, 6), (:wood, 6), (:leafcutter, 5), (:weaver, 5))
+  visit = Visit.replay(Colony { species, number: 1 }, dictated(["p", "t", "k", "m", "n", "s", "a"]))
+  expect visit.notebook.size == 1 + patience and visit.words_left() == 0
 }
 
 test "an exam is three readings and a writing, each answered once" {
