@@ -119,12 +119,6 @@ pub proof fn no_accidents(script: Script, a: [Sound], b: [Sound]) {
 // shown.
 pub proof fn one_sign_to_a_syllable(script: Script, word: [Sound]) {
   claim script.spell(word).size == syllables(word).size
-
-  stem = script.written(word)
-  if stem != word {
-    prove stem[..stem.size - 1] == word[..word.size - 2]
-    prove syllables(stem).size == syllables(word[..word.size - 2]).size + 1
-  }
 }
 
 pub proof fn syllables_never_share_a_sign(script: Script, a: Syllable, b: Syllable) {

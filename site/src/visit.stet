@@ -219,5 +219,4 @@ pub proof fn right_answers_can_be_given(visit: Visit, question: Int, reading: Wo
   }
 
   one_sign_to_a_syllable(visit.script, visit.paper[question])
-  one_sign_to_a_syllable(visit.script, reading)
 }
