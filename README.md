@@ -7,6 +7,7 @@ It's a web page written in Stet, whose pages are experimental. It has only been 
     stet run --watch    # serves it at http://127.0.0.1:8080, and needs Node 22.15 or later
     stet test           # the page tests need Chromium
     stet prove
+    stet run slow/every_colony.stet    # tries every address, in about two minutes
     stet release        # writes the site to site/dist
 
 ## How to play
@@ -21,19 +22,34 @@ The browser remembers your words and answers at the last hundred colonies, and l
 
 ## The rules that it keeps
 
-**The same sounds always give the same signs.** Spelling is a pure function of the script and the sounds, and it's proved that no move changes a visit's script. That an address always gives the same script is only tested.
+The proofs are about the rules' files, and cover calls that return. What the page draws is only tested.
 
-**Different sounds never share a sign by accident.** It's proved that:
-- no two syllables of a script have the same set of strokes;
-- two words are spelled alike only if all that differs is a last vowel, after a consonant, which that script lets vanish.
+**The same sounds always give the same signs.**
+- Proved: a word has one sign for each syllable, taken from the script's chart and laid out in its direction. A visit has its colony's script, and no move changes that.
+- Only tested: that an address always gives the same script, name and exam. The tests hold a hundred colonies of each species to what they first were, and one of each on the page itself. slow/every_colony.stet does so for all 399,996 scripts and names. Turning typed letters into sounds is only tested too.
 
-The first holds because each generated script is checked, and the page would panic sooner than use one that failed. That the generator ends, and that its scripts pass, is only tested. So is that different sets of strokes look different.
+**Different sounds never share a sign by accident.**
+- Proved: no two syllables have the same set of strokes, and none has no strokes. Two words are spelled alike exactly when all that differs is a last vowel, after a consonant, which that script lets vanish.
+- Checked at run time: those proofs hold because each script is checked as it's generated, and the page would panic sooner than use one that failed.
+- Only tested: that the generator ends and its scripts pass, which slow/every_colony.stet tries at every address. So is that different sets of strokes look different, and that every stroke is in view whatever the window's shape.
 
-**Exam words are new.** It's proved that, whatever moves are made, no exam word is the colony's name or a dictated word, or is spelled like one of those or like another exam word. That the search for such words ends, and that it favors unseen syllables, is only tested.
+**Exam words are new.**
+- Proved: whatever moves are made, no exam word is the colony's name or a dictated word, or is spelled like one of those or like another exam word. Before the exam, the word that's chosen for the sand is always one from the notebook. A wrong reading is spelled out in its verdict, and isn't counted as a word that was seen.
+- Only tested: that the search for such words ends, that it favors unseen syllables, and that the page doesn't give a word or the rules away too soon.
 
-**The examiner accepts every reading that the script allows.** It's proved that her marking passes a reading exactly when it's spelled as the exam word is, and passes a written word exactly when it has the right signs in order. It's also proved that the list of readings for a word has all of those and no others. That the page shows each word, marks each answer against it and adds up the score is only tested.
+**The examiner accepts every reading that the script allows.**
+- Proved: an answer gets its mark exactly when it's a reading that's spelled as that question's word is, or a written word with the right signs in order. That word is the one that's chosen for the sand. The score counts those marks, and a pass is a finished exam with three or more.
+- Proved: the list of readings for a word has all of those and no others. None is too long for the form, and the word to be written has just the two signs that the draft has room for.
+- Only tested: that the page shows that word, passes on the answer, and shows the marks and the score.
 
-Nothing about the page itself is proved. Its tests play whole visits, use two tabs at once, and read signs back from the canvas's pixels. Another test plays a linguist, who has to predict the exam's signs from five dictated words.
+**What's done stays done.**
+- Proved: no move changes an earlier word in the notebook, an answer or its mark. Once the paper is set, neither it nor the notebook changes. A move that's allowed is taken down as it was given and leads to the next stage, and any other does nothing.
+- Proved: noting a move in the journal adds it to its own colony's, and leaves every other colony's as they were, unless a full journal forgets them. The compiler checks that only `game.play` writes to the browser's storage.
+- Only tested: that a visit is replayed from all of its saved moves, that a save from the first version still reads the same, and that the visit that's forgotten is the oldest. So are several tabs: one that has fallen behind catches up at its next move, and drops that move if it was meant for an earlier stage. If two tabs save within a few milliseconds, one move may be lost.
+
+**The rules and hints that are shown are true.** This is only tested. A reader who follows the sentences has to arrive at the whole chart, and a linguist has to predict the exam's signs from five dictated words.
+
+The page tests play whole visits, and read words of one to four signs back from the canvas's pixels, on a wide screen and on a phone. The letters under marked signs are checked only through the canvas's label. The scenery, the queen and the petals aren't checked at all.
 
 ## The code
 
@@ -48,7 +64,7 @@ It's all in site/src.
 | The state | game, journal |
 | The views | app, and the rest |
 
-A saved visit is a list of moves, which is replayed. So a change to how scripts or exams are generated changes saved visits and shared addresses too. The page tests spell out two colonies by hand, and would notice most such changes.
+A saved visit is a list of moves, which is replayed. So a change to how scripts or exams are generated changes saved visits and shared addresses too. addresses.tests is there to notice, and its answers aren't to be recorded again. The gate doesn't run slow/every_colony.stet, so run that after touching the generator.
 
 The page uses Stet's look, dialogs and icons. It leaves out these parts:
 - extra/data_table, since the script's chart is a fixed grid of pictures with headings on both sides. It has nothing to sort, and has to stay a grid on a phone.

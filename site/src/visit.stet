@@ -150,7 +150,7 @@ pub fn Visit.play(edit self, move: Move) {
 // The word that the ants are showing, or that's to be written, if the player has asked for this
 // one.
 pub fn Visit.word_on_sand(self, requested: Word?) -> Word {
-  // Before the exam they show only what's in the notebook, so no exam word has ever been shown.
+  // Before the exam they show only what's in the notebook, which the paper keeps clear of.
   claim if @paper.is_empty() { @notebook.has(result) }
 
   // During it they show the word that the answer is marked against.
