@@ -7,7 +7,7 @@ It's a web page written in Stet, whose pages are experimental. It has only been 
     stet run --watch    # serves it at http://127.0.0.1:8080, and needs Node 22.15 or later
     stet test           # the page tests need Chromium
     stet prove
-    stet run slow/every_colony.stet    # tries every address, in about two minutes
+    stet run slow/every_colony.stet    # tries every address, in about four minutes
     stet release        # writes the site to site/dist
 
 ## How to play

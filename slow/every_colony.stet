@@ -1,4 +1,4 @@
-// Generates the script at every address, which takes about two minutes on four cores. It shows
+// Generates the script at every address, which takes about four minutes on four cores. It shows
 // that the generator always ends, that no script fails its check, and that none has changed.
 // Run it after touching the generator: `stet run slow/every_colony.stet`.
 import fnv
