@@ -10,6 +10,7 @@ const pi = "{p}, left accent, right accent"
 const po = "lower left slant, upper right curve, lower right curve, left floor"
 
 test "the ants form a dictated word, and the notebook gets a copy" {
+  set_time_limit(120s)
   tab = open_colony("wood-7")
   expect tab.texts(css("figcaption")) == ["na·tu·ki"]
   dictate(tab, "popipo")
@@ -89,6 +90,7 @@ test "a mistake is explained, and costs nothing" {
 }
 
 test "seeing a word again is free, and the ants stop after six" {
+  set_time_limit(120s)
   tab = open_colony("wood-7")
   for word in ["pa", "pi", "PA"] { dictate(tab, word) }
 

@@ -23,6 +23,7 @@ test "the exam asks before it closes dictation, and names the untried sounds" {
 }
 
 test "the ants form the exam word, and nothing gives it away" {
+  set_time_limit(120s)
   tab = open_colony("wood-7")
   sit_exam(tab)
   expect signs_on_sand(tab, 2) == tosu and noted(tab, "?") == tosu

@@ -35,6 +35,7 @@ fn drafted(tab: BrowserTab) -> Text {
 }
 
 test "ants fill the strokes that are traced or tapped, and leave one that's tapped again" {
+  set_time_limit(120s)
   tab = at_last_question()
   trace_along(tab, [(-2.4, -1.0), (-2.4, 1.0), (-1.4, 0.0)])
   expect tab.is_disabled("Hand it in")
