@@ -99,3 +99,23 @@ test "each question shows its own word, keeps it secret, and gets its own verdic
   expect tab.name_of(css("canvas")) == "Ants forming signs: no strokes; no strokes"
   expect tab.count(css(".examined li")) == 3 and tab.count(css(".rules, .chart")) == 0
 }
+
+test "a near miss isn't spelled out if it's the word that has to be written later" {
+  set_time_limit(120s)
+  tab = open_colony("wood-15")
+  for word in ["patikomu", "nasipotu", "kamisonu", "tapinoku", "makitosu", "sanimopu"] {
+    dictate(tab, word)
+  }
+
+  // The first word is kapu.
+  tab.click("Sit the exam")
+  answer(tab, "mapu")
+  expect tab.is_visible("Not quite.") and tab.count(css("#verdict .inked")) == 0
+  for _ in 0..2 {
+    tab.click("Next word")
+    answer(tab, "a")
+  }
+
+  tab.click("Next word")
+  expect tab.is_visible("Now write “mapu”")
+}
