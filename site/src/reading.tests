@@ -1,7 +1,8 @@
 import test_tabs { BrowserTab, css }
 import ./colony { Colony }
 import ./player { answer, dictate, noted, open_colony, signs_on_sand, sit_exam }
-import ./sounds { dotted, parse }
+import ./sounds { dotted, letters, parse }
+import ./visit { Visit }
 
 with test_tabs
 
@@ -118,4 +119,36 @@ test "a near miss isn't spelled out if it's the word that has to be written late
 
   tab.click("Next word")
   expect tab.is_visible("Now write “mapu”")
+}
+
+// Whether these signs stand side by side anywhere on the page, in ink or on the sand.
+fn shows_signs(tab: BrowserTab, signs: [Text]) -> Bool {
+  inked = signs.map(sign => "({sign})").join(" ")
+  screen = tab.screen().replace("[", "(").replace("]", ")")
+  screen.contains(inked) or screen.contains(signs.join("; "))
+}
+
+test "no word's signs are on the page before its turn, whichever exam word is guessed" {
+  set_time_limit(180s)
+  (colony, guessed) = each(
+    (Colony { species: :garden, number: 1 }, 1),
+    (Colony { species: :wood, number: 7 }, 2),
+    (Colony { species: :weaver, number: 2 }, 3),
+  )
+
+  visit = Visit.replay(colony, [:sit_exam])
+  spellings = visit.paper.map(word => visit.script.spell(word).map(sign => sign.description()))
+  tab = open_colony(colony.code())
+  sit_exam(tab)
+  for question in 0..3 {
+    expect shows_signs(tab, spellings[question])
+
+    // This leaves off a vowel that vanishes, so it isn't always the very word on the paper.
+    answer(tab, letters(visit.script.written(visit.paper[guessed])))
+    for later in spellings[question + 1..] { expect not shows_signs(tab, later) }
+
+    tab.click("Next word")
+  }
+
+  expect not shows_signs(tab, spellings[3])
 }

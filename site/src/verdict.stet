@@ -27,8 +27,8 @@ pub view Verdict(question: Int) {
           "These signs say {either(readings)}."
           if readings.size > 1 { " Each is accepted, since a last vowel may have vanished." }
         </p>
-        if not is_right {
-          <Example caption="Your “{letters(reading)}” would be" signs={script.spell(reading)}/>
+        if game.visit.misread_signs(question) is some(signs) {
+          <Example caption="Your “{letters(reading)}” would be" signs={signs}/>
         }
       }
       :writing(signs) => {

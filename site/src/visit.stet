@@ -2,6 +2,7 @@
 import ./colony { Colony }
 import ./exam { Answer, paper_size, signs_to_write, words_to_read }
 import ./script { Script, one_sign_to_a_syllable }
+import ./signs { Sign }
 import ./sounds { Sound, Word, max_syllables, syllables }
 
 pub type Move = dictate(Word) | sit_exam | answer(Answer) | go_on
@@ -205,6 +206,26 @@ pub fn Visit.is_passed(self) -> Bool {
   claim result == (@stage() == :finished and marks_deserved(self) >= 3)
 
   @stage() == :finished and @score() >= exam.pass_mark
+}
+
+// The signs that a verdict shows for a wrong reading, so that the player can see the difference.
+pub fn Visit.misread_signs(self, question: Int) -> List<Sign>? {
+  require 0 <= question < @answers.size
+
+  // They never give away a word that's still to come.
+  spec to_come = @paper[@answers.size..]
+  claim every word in to_come { result != some(@script.spell(word)) }
+
+  // Any other wrong reading is spelled as the ants would spell it, and nothing else is.
+  claim match @answers[question] {
+    :reading(reading) if not deserves_mark(self, question) =>
+      result == some(@script.spell(reading))
+        or (result is none and any word in to_come { @script.spell(word) == @script.spell(reading) })
+    else => result is none
+  }
+
+  :reading(reading) = @answers[question] else return none
+  if @marks()[question] { none } else { @script.spell(reading) }
 }
 
 // The page refuses a reading that's too long, and a draft with a blank sign or too few signs. It
