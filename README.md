@@ -34,7 +34,7 @@ The proofs are about the rules' files, and cover calls that return. What the pag
 - Only tested: that the generator ends and its scripts pass, which slow/every_colony.stet tries at every address. So is that different sets of strokes look different, and that every stroke is in view whatever the window's shape.
 
 **Exam words are new.**
-- Proved: whatever moves are made, no exam word is the colony's name or a dictated word, or is spelled like one of those or like another exam word. Before the exam, the word that's chosen for the sand is always one from the notebook. A wrong reading is spelled out in its verdict, and isn't counted as a word that was seen.
+- Proved: whatever moves are made, no exam word is the colony's name or a dictated word, or is spelled like one of those or like another exam word. Before the exam, the word that's chosen for the sand is always one from the notebook. A verdict spells out a wrong reading, unless that would show the signs of a word that's still to come.
 - Only tested: that the search for such words ends, that it favors unseen syllables, and that the page doesn't give a word or the rules away too soon.
 
 **The examiner accepts every reading that the script allows.**

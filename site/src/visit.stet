@@ -218,14 +218,17 @@ pub fn Visit.misread_signs(self, question: Int) -> List<Sign>? {
 
   // Any other wrong reading is spelled as the ants would spell it, and nothing else is.
   claim match @answers[question] {
-    :reading(reading) if not deserves_mark(self, question) =>
-      result == some(@script.spell(reading))
-        or (result is none and any word in to_come { @script.spell(word) == @script.spell(reading) })
+    :reading(reading) if not deserves_mark(self, question) => result == some(@script.spell(reading))
+      or (result is none and any word in to_come { @script.spell(word) == @script.spell(reading) })
     else => result is none
   }
 
   :reading(reading) = @answers[question] else return none
-  if @marks()[question] { none } else { @script.spell(reading) }
+  if @marks()[question] or not exam.is_new(@script, reading, @paper[@answers.size..]) {
+    return none
+  }
+
+  @script.spell(reading)
 }
 
 // The page refuses a reading that's too long, and a draft with a blank sign or too few signs. It
