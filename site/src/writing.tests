@@ -99,3 +99,16 @@ test "a double click doesn't skip a verdict" {
   tab.double_click("Hand it in")
   expect tab.is_visible("Not quite.")
 }
+
+test "a half-assembled word is still there after a reload, or a look at another colony" {
+  set_time_limit(120s)
+  tab = at_last_question()
+  tab.click("Strokes as buttons")
+  assemble(tab, "Left sign", nu)
+  tab.click("Other colonies")
+  tab.click(css(".species", showing: "Weaver ants"))
+  tab.back()
+  expect drafted(tab) == "{nu}; no strokes"
+  tab.reload()
+  expect drafted(tab) == "{nu}; no strokes"
+}
