@@ -112,3 +112,50 @@ test "a half-assembled word is still there after a reload, or a look at another 
   tab.reload()
   expect drafted(tab) == "{nu}; no strokes"
 }
+
+type Leaving = reload | reopen | second_tab | other_colony
+
+// Leaves wood-7, and gives the tab in which the player comes back to it.
+fn leave_and_return(tab: BrowserTab, leaving: Leaving) -> BrowserTab {
+  match leaving {
+    :reload => tab.reload()
+    :reopen => {
+      tab.close()
+      return open_colony("wood-7")
+    }
+    :second_tab => return open_colony("wood-7")
+    :other_colony => {
+      tab.click("Other colonies")
+      tab.click(css(".species", showing: "Garden ants"))
+      read_all(tab, ["a", "a", "a"])
+      trace_along(tab, [(-1.9, 0.0)])
+      tab.click("Other colonies")
+      tab.click(css(".past", showing: "Wood ants"))
+    }
+  }
+
+  tab
+}
+
+test "however a draft is changed, and however the player leaves, it's as it was left" {
+  set_time_limit(240s)
+  leaving = each(Leaving.all)
+  var tab = at_last_question()
+  trace_along(tab, [(-2.4, -1.0), (-2.4, 0.0)])
+  trace_along(tab, [(1.4, -0.5)])
+  tab = leave_and_return(tab, leaving)
+  expect drafted(tab) == "upper left wall; top spoke"
+
+  tab.click(in_row("Left sign", "Clear"))
+  tab.click(in_row("Right sign", "Turn"))
+  tab.click("Strokes as buttons")
+  assemble(tab, "Left sign", "ring above")
+  tab.click(in_row("Right sign", "Flip"))
+  tab = leave_and_return(tab, leaving)
+  expect drafted(tab) == "ring above; left spoke"
+
+  // What's handed in is what was kept.
+  tab.click("Hand it in")
+  expect tab.name_of(css(".example .inked:first-child")) == "ring above"
+  expect tab.name_of(css(".example .inked:last-child")) == "left spoke"
+}
