@@ -14,8 +14,8 @@ import ./tracing { TracingPaper }
 import ./verdict { Verdict }
 import ./writing { Writing }
 
-// No handler can rewrite a visit, except by making a move.
-claim never uses Storage.set except [game.play]
+// No handler can rewrite a visit, except by making a move. A change to a draft alters no move.
+claim never uses Storage.set except [game.play, game.redraft]
 
 view Page() {
   <div class="page light">

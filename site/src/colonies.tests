@@ -68,6 +68,16 @@ test "a tab that has fallen behind can dictate, but gets no word that the notebo
   expect tab.is_visible("The ants have had enough") and tab.texts(css("figcaption")) == ["ti"]
 }
 
+test "a tab that has fallen behind adds to the draft, and keeps the strokes that it missed" {
+  set_time_limit(120s)
+  tab = open_colony("wood-7")
+  read_all(tab, ["a", "a", "a"])
+  tab.click("Strokes as buttons")
+  miss_moves(tab, () => assemble(tab, "Left sign", "top spoke"))
+  assemble(tab, "Left sign", "left roof")
+  expect tab.name_of(css("canvas")) == "Ants forming signs: top spoke, left roof; no strokes"
+}
+
 test "a pass leads to the next species, and the old visit is listed with its score" {
   set_time_limit(120s)
   tab = open_colony("wood-7")
@@ -125,9 +135,14 @@ test "a damaged journal is treated as an empty one" {
 }
 
 test "the game can be played when nothing can be saved" {
+  set_time_limit(120s)
   tab = open_colony("wood-7")
   tab.set_storage_full(true)
   dictate(tab, "pa")
   dictate(tab, "mi")
   expect tab.texts(css(".dictated .word")) == ["na·tu·ki", "pa", "mi"]
+  read_all(tab, ["a", "a", "a"])
+  tab.click("Strokes as buttons")
+  assemble(tab, "Left sign", "top spoke, left roof")
+  expect tab.name_of(css("canvas")) == "Ants forming signs: top spoke, left roof; no strokes"
 }

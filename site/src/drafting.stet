@@ -8,7 +8,9 @@ import ./vector { Vector }
 // One stroke of one of the signs.
 pub data Spot { slot: Int, stroke: Stroke }
 
-pub fn blank() -> List<Sign> { List.filled(signs_to_write, Sign.blank()) }
+pub type Draft = List<Sign> where it.size == signs_to_write
+
+pub fn blank() -> Draft { List.filled(signs_to_write, Sign.blank()) }
 
 // How far from a stroke the pointer may be.
 const reach = 0.45

@@ -18,7 +18,10 @@ var home = @records.first()?.colony else random_colony(:garden)
 live addressed = Colony.from_code(router.query("colony") else "")
 
 pub live colony = @addressed else @home
-pub live visit = Visit.replay(@colony, @saved.value.moves_at(@colony))
+
+// The moves are a value of their own so that a change to the draft doesn't replay them.
+live moves = @saved.value.moves_at(@colony)
+pub live visit = Visit.replay(@colony, @moves)
 
 // This runs however the player came to a colony, which may have been by Back or Forward.
 task arrive {
@@ -26,7 +29,6 @@ task arrive {
 
   if @addressed is none { router.replace("?colony={@colony.code()}") }
   @requested = none
-  @draft = drafting.blank()
 }
 
 fn random_colony(species: Species) -> Colony {
@@ -56,12 +58,20 @@ pub fn play(move: Move) {
 pub fn request(word: Word) { @requested = word }
 
 // The answer to the last question, while it's being assembled.
-pub var draft = drafting.blank()
+pub live draft = @saved.value.draft_at(@colony)
 
-pub fn redraft(slot: Int, sign: Sign) { @draft[slot] = sign }
-pub fn lay(spot: Spot) { @draft[spot.slot].set(spot.stroke, true) }
+pub fn redraft(slot: Int, sign: Sign) {
+  here = @colony
+  @saved.change(journal => journal.redraft(here, slot, sign))
+}
 
-pub fn toggle(spot: Spot) {
-  is_drawn = @draft[spot.slot].has(spot.stroke)
-  @draft[spot.slot].set(spot.stroke, not is_drawn)
+pub fn lay(spot: Spot) { set_stroke(spot, true) }
+pub fn toggle(spot: Spot) { set_stroke(spot, not @draft[spot.slot].has(spot.stroke)) }
+
+fn set_stroke(spot: Spot, is_drawn: Bool) {
+  // A tab that was frozen mustn't rub out the strokes that it has missed.
+  @saved.read_again()
+  var sign = copy @draft[spot.slot]
+  sign.set(spot.stroke, is_drawn)
+  redraft(spot.slot, sign)
 }

@@ -1,12 +1,15 @@
-// What the browser remembers: the moves that were made at each colony.
+// What the browser remembers: the moves that were made at each colony, and any half-written answer.
 import json { Json }
 import ./colony { Colony }
+import ./drafting { Draft }
+import ./signs { Sign }
 import ./visit { Move }
 
 // Older visits are forgotten, so that the browser's storage never fills.
 const visits_kept = 100
 
-pub data Record { colony: Colony, moves: List<Move> }
+// A draft is kept until the next move, which hands it in.
+pub data Record { colony: Colony, moves: List<Move>, draft: Draft? = none }
 
 // The colony that was played last comes first.
 pub data Journal { records: List<Record> = [] }
@@ -14,6 +17,10 @@ pub Journal is Json
 
 pub fn Journal.moves_at(self, colony: Colony) -> List<Move> {
   @records.first_where(record => record.colony == colony)?.moves else []
+}
+
+pub fn Journal.draft_at(self, colony: Colony) -> Draft {
+  @records.first_where(record => record.colony == colony)?.draft else drafting.blank()
 }
 
 pub fn Journal.note(edit self, colony: Colony, move: Move) {
@@ -29,6 +36,20 @@ pub fn Journal.note(edit self, colony: Colony, move: Move) {
 
   moves = @moves_at(colony) + [move]
   @records.retain(record => record.colony != colony)
-  @records.insert(0, Record { colony, moves })
+  @records.insert(0, Record { colony, moves, draft: none })
   @records.truncate(visits_kept)
+}
+
+// Replaces one sign of the draft. A visit that has been forgotten has no question to answer.
+pub fn Journal.redraft(edit self, colony: Colony, slot: Int, sign: Sign) {
+  // Drafting can't change a visit, or the draft at another colony.
+  claim every other: Colony { @moves_at(other) == (old self).moves_at(other) }
+  claim every other: Colony {
+    other == colony or @draft_at(other) == (old self).draft_at(other)
+  }
+
+  at = @records.find_where(record => record.colony == colony) else return
+  var draft = @draft_at(colony)
+  draft[slot] = sign
+  @records[at].draft = draft
 }
