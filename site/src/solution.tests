@@ -92,6 +92,12 @@ test "every phrase that a rule can use is followed in some colony" {
   expect habits.Pose.all.all(pose => rules.has(pose.phrase))
 }
 
+test "leafcutters who flip nothing aren't said to" {
+  colony = Colony { species: :leafcutter, number: 8 }
+  expect rules_of(colony).all(rule => not rule.contains("flips"))
+  expect not reputation(:leafcutter).contains("Vowels turn, flip")
+}
+
 // The hint is all that a player is told beforehand.
 test "each species writes as its hint says" {
   species = each(Species.all)
