@@ -98,6 +98,28 @@ test "leafcutters who flip nothing aren't said to" {
   expect not reputation(:leafcutter).contains("Vowels turn, flip")
 }
 
+// What a hint might mention, and the words that a rule would use for it.
+const features: List<(Text, List<Text>)> = [
+  ("turn", ["turns"]),
+  ("flip", ["flips"]),
+  ("mark", ["hangs", "sets"]),
+  ("vanish", ["vanishes after"]),
+  ("lose a vowel", ["vanishes after"]),
+  ("right to left", ["from right to left"]),
+  ("p, t and k", ["p, t and k"]),
+]
+
+// The notebook gives the hint as a fact about the colony in hand, unless the clause says "may".
+test "all that a hint promises is true of each colony" (colony: Colony) {
+  rules = "{rules_of(colony).join(" ")} {observed_word_rule(colony.script())}"
+  for clause in reputation(colony.species).replace(", and ", ".").split('.') {
+    if clause.contains(" may ") { continue }
+    for (feature, phrases) in features {
+      if clause.contains(feature) { expect phrases.any(phrase => rules.contains(phrase)) }
+    }
+  }
+}
+
 // The hint is all that a player is told beforehand.
 test "each species writes as its hint says" {
   species = each(Species.all)
