@@ -13,7 +13,7 @@ const visits_listed = 8
 pub table reputation(species: Species) -> Str {
   :garden     => "One vowel turns the consonant’s shape, and the others add marks."
   :wood       => "Two vowels turn the shape, and one or two vanish at the end of a word."
-  :leafcutter => "Vowels turn, flip, mark and vanish, and words may run from right to left."
+  :leafcutter => "Vowels turn, mark and vanish. One may flip the shape, and words may run from right to left."
   :weaver     => "Words may run either way and lose a vowel, and two vowels treat p, t and k specially."
 }
 
