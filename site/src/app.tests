@@ -1,5 +1,6 @@
 import test_tabs { BrowserTab, css }
 import ./player { dictate, finish, open_colony }
+import ./sounds { Vowel }
 
 with test_tabs
 
@@ -21,6 +22,23 @@ test "the guide opens and closes without losing a half-typed word" {
   expect sample_signs(tab, 4) == ["{k}, ring beneath", k]
   tab.press("escape")
   expect tab.count(css(".sample")) == 0 and tab.value("Your word") == "pat"
+}
+
+// No script keeps a vowel at the end of one word and loses it from the end of another.
+test "the guide's examples could all be one colony's words" {
+  tab = open_colony("garden-1")
+  tab.click("How to play")
+  words = tab.texts(css(".sample i"))
+  bare = sample_signs(tab, 1).first()
+  expect words[0] == "k"
+  for vowel in Vowel.all {
+    var vanishes = Set<Bool>()
+    for at, word in words {
+      if word.ends_with(vowel.name) { vanishes.add(sample_signs(tab, at + 1).last() == bare) }
+    }
+
+    expect vanishes.size <= 1
+  }
 }
 
 test "a whole visit fits a phone" {
