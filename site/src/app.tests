@@ -14,7 +14,7 @@ test "the guide opens and closes without losing a half-typed word" {
   expect tab.has_text(css(".notebook"), "One vowel turns the consonant’s shape")
   tab.type("Your word", "pat")
   tab.click("How to play")
-  expect tab.texts(css(".sample i")) == ["k", "ka", "ki", "kiki"]
+  expect tab.texts(css(".sample i")) == ["k", "ka", "ki", "kiko"]
   k = "right spoke, left spoke, upper right curve, left roof, lower left wall, upper left wall"
   ka = "top spoke, bottom spoke, lower right curve, left roof, right roof, upper right wall"
   expect sample_signs(tab, 1) == [k] and sample_signs(tab, 2) == [ka]

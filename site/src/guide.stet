@@ -21,7 +21,7 @@ pub view Guide(on.close) {
       <Sample word="k" signs={[k]} note="alone"/>
       <Sample word="ka" signs={[k.turned()]} note="a turns it"/>
       <Sample word="ki" signs={[ki]} note="i hangs beneath"/>
-      <Sample word="kiki" signs={[ki, k]} note="a last i vanishes"/>
+      <Sample word="kiko" signs={[ki, k]} note="a last o vanishes"/>
     </div>
     <ol>
       <li>
