@@ -159,3 +159,17 @@ test "however a draft is changed, and however the player leaves, it's as it was 
   expect tab.name_of(css(".example .inked:first-child")) == "ring above"
   expect tab.name_of(css(".example .inked:last-child")) == "left spoke"
 }
+
+test "on a phone that's held sideways, a finger can scroll on from the sand to the desk" {
+  set_time_limit(120s)
+  tab = at_last_question()
+  tab.resize(860, 330)
+  tab.scroll_by(css("canvas"), 0.0, tab.bounding_box(css("canvas")).y)
+  wait(1s)
+  sand = tab.bounding_box(css("canvas"))
+  expect sand.y.abs() < 1.0 and tab.bounding_box(css(".desk")).y < 310.0
+  tab.finger_down(css(".desk"), 400.0, 10.0)
+  tab.finger_move(css(".desk"), 400.0, -200.0)
+  tab.finger_up()
+  expect tab.bounding_box(css("canvas")).y < -100.0 and drafted(tab) == "no strokes; no strokes"
+}
