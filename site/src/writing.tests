@@ -173,3 +173,18 @@ test "on a phone that's held sideways, a finger can scroll on from the sand to t
   tab.finger_up()
   expect tab.bounding_box(css("canvas")).y < -100.0 and drafted(tab) == "no strokes; no strokes"
 }
+
+// A finger on a draft can't scroll the page.
+test "in any window, a draft leaves a finger room to scroll, and has ground to its edges" {
+  set_time_limit(240s)
+  tab = at_last_question()
+  for width in [320, 540, 568, 740, 920, 940, 1400] {
+    for height in [240, 330, 430, 700] {
+      tab.resize(width, height)
+      wait(300ms)
+      sand = tab.bounding_box(css("canvas"))
+      expect sand.height <= F64(height - 44)
+      expect tab.color_at(css("canvas"), 1.0, 1.0).a == 255
+    }
+  }
+}
