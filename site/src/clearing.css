@@ -14,7 +14,10 @@
   height: clamp(44cqw, 100svh - 20rem, 60cqw);
 }
 
-.clearing :global(canvas.drafting) { cursor: crosshair; touch-action: none }
+/* A finger on a draft can't scroll, so a draft never fills the window. It narrows too, or it would
+   be wider than the painted ground. */
+.clearing :global(canvas.drafting) { max-height: 80svh; cursor: crosshair; touch-action: none }
+.clearing.draft { width: min(100%, 220svh); margin-inline: auto }
 
 figcaption {
   position: absolute;
@@ -33,5 +36,10 @@ figcaption {
 @media (max-width: 34rem) {
   .clearing :global(canvas) { height: 72cqw }
   .clearing :global(canvas.drafting) { height: 95cqw }
+  figcaption { font-size: 1.05rem }
+}
+
+/* A larger caption would cover the tips of a small draft's accents. */
+@media (max-height: 26rem) {
   figcaption { font-size: 1.05rem }
 }

@@ -26,7 +26,7 @@ fn glosses() -> List<Text> {
 }
 
 pub view Clearing() {
-  <figure class="clearing">
+  <figure class="clearing" class.draft={@scene.is_draft}>
     <Sand
       colony={game.colony}
       scene={@scene}

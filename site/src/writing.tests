@@ -169,7 +169,7 @@ test "on a phone that's held sideways, a finger can scroll on from the sand to t
   sand = tab.bounding_box(css("canvas"))
   expect sand.y.abs() < 1.0 and tab.bounding_box(css(".desk")).y < 310.0
   tab.finger_down(css(".desk"), 400.0, 10.0)
-  tab.finger_move(css(".desk"), 400.0, -200.0)
+  tab.finger_move(css(".desk"), 400.0, -120.0)
   tab.finger_up()
   expect tab.bounding_box(css("canvas")).y < -100.0 and drafted(tab) == "no strokes; no strokes"
 }
