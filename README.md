@@ -44,8 +44,8 @@ The proofs are about the rules' files, and cover calls that return. What the pag
 
 **What's done stays done.**
 - Proved: no move changes an earlier word in the notebook, an answer or its mark. Once the paper is set, neither it nor the notebook changes. A move that's allowed is taken down as it was given and leads to the next stage, and any other does nothing.
-- Proved: noting a move in the journal adds it to its own colony's, and leaves every other colony's as they were, unless a full journal forgets them. Changing a draft alters no move, and no other colony's draft. The compiler checks that only `game.play` and `game.redraft` write to the browser's storage.
-- Only tested: that a visit is replayed from all of its saved moves, that a draft is kept, that a save from the first version still reads the same, and that the visit that's forgotten is the oldest. So are several tabs: one that has fallen behind catches up at its next move, and drops that move if it was meant for an earlier stage. If two tabs save within a few milliseconds, one move may be lost.
+- Proved: noting a move in the journal adds it to its own colony's, and leaves every other colony's as they were, unless a full journal forgets them. It never forgets the 99 latest. Changing a draft alters no move, and no other colony's draft. The compiler checks that only `game.play` and `game.redraft` write to the browser's storage.
+- Only tested: that a visit is replayed from all of its saved moves, that a draft is kept, and that a save from the first version still reads the same. So are several tabs: one that has fallen behind catches up at its next move, and drops that move if it was meant for an earlier stage. If two tabs save within a few milliseconds, one move may be lost.
 
 **The rules and hints that are shown are true.** This is only tested. A reader who follows the sentences has to arrive at the whole chart, and a linguist has to predict the exam's signs from five dictated words.
 

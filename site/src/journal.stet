@@ -34,6 +34,10 @@ pub fn Journal.note(edit self, colony: Colony, move: Move) {
       or (old @records.size >= 100 and @moves_at(other).is_empty())
   }
 
+  // Even then, the 99 latest visits to other colonies are kept as they were.
+  spec others = old @records.filter(record => record.colony != colony)
+  claim every at, record in others { at >= 99 or @records.get(at + 1) == record }
+
   moves = @moves_at(colony) + [move]
   @records.retain(record => record.colony != colony)
   @records.insert(0, Record { colony, moves, draft: none })
