@@ -10,6 +10,13 @@ It's a web page written in Stet, whose pages are experimental. It has only been 
     stet run slow/every_colony.stet    # tries every address, in about four minutes
     stet release        # writes the site to site/dist
 
+## Questions for the owner
+
+- Should a verdict spell out a wrong reading at all? It helps a learner, but it's also a free word during the exam. And where it's left out because that word is still to come, a player who knows the rule has a clue. Showing these only after the exam would close both.
+- Should a mistyped address, such as `Weaver-2` or `weaver-2.`, get a message? Now it leads silently to the last colony played, or to a new one, which a friend could take for the shared script.
+- Should a half-typed word survive a reload or a change of colony? It's at most eight sounds, and now it doesn't.
+- Is it acceptable that two tabs that save within a few milliseconds can lose one move? Saving each colony separately would narrow that, and would mean converting people's saves.
+
 ## How to play
 
 1. **Dictate** words of up to four syllables, made from *p t k m n s* and *a i o u*. Each consonant has a shape. A vowel may turn it, flip it, add a mark to it, or vanish at the end of a word.
@@ -45,11 +52,11 @@ The proofs are about the rules' files, and cover calls that return. What the pag
 **What's done stays done.**
 - Proved: no move changes an earlier word in the notebook, an answer or its mark. Once the paper is set, neither it nor the notebook changes. A move that's allowed is taken down as it was given and leads to the next stage, and any other does nothing.
 - Proved: noting a move in the journal adds it to its own colony's, and leaves every other colony's as they were, unless a full journal forgets them. It never forgets the 99 latest. Changing a draft alters no move, and no other colony's draft. The compiler checks that only `game.play` and `game.redraft` write to the browser's storage.
-- Only tested: that a visit is replayed from all of its saved moves, that a draft is kept, and that a save from the first version still reads the same. So are several tabs: one that has fallen behind catches up at its next move, and drops that move if it was meant for an earlier stage. If two tabs save within a few milliseconds, one move may be lost.
+- Only tested: that a visit is replayed from all of its saved moves, that a draft is kept, and that a save from the first version still reads the same. So are several tabs: one that has fallen behind catches up at its next move, and drops that move if it was meant for an earlier stage.
 
-**The rules and hints that are shown are true.** This is only tested. A reader who follows the sentences has to arrive at the whole chart, and a linguist has to predict the exam's signs from five dictated words.
+**The rules and hints that are shown are true.** This is only tested. A reader who follows the sentences has to arrive at the whole chart, whatever a hint says without "may" has to hold for each colony, and a linguist has to predict the exam's signs from five dictated words.
 
-The page tests play whole visits, and read words of one to four signs back from the canvas's pixels, on a wide screen and on a phone. The letters under marked signs are checked only through the canvas's label. The scenery, the queen and the petals aren't checked at all.
+The page tests play whole visits, and read words of one to four signs back from the canvas's pixels, on a wide screen and on a phone. They check that a draft leaves a finger room to scroll, in windows of many shapes. The letters under marked signs are checked only through the canvas's label. The scenery, the queen and the petals aren't checked at all.
 
 ## The code
 
@@ -64,7 +71,7 @@ It's all in site/src.
 | The state | game, journal |
 | The views | app, and the rest |
 
-A saved visit is a list of moves, which is replayed. So a change to how scripts or exams are generated changes saved visits and shared addresses too. addresses.tests is there to notice, and its answers aren't to be recorded again. The gate doesn't run slow/every_colony.stet, so run that after touching the generator.
+A saved visit is a list of moves, which is replayed, and any draft of its last answer. So a change to how scripts or exams are generated changes saved visits and shared addresses too. addresses.tests is there to notice, and its answers aren't to be recorded again. The gate doesn't run slow/every_colony.stet, so run that after touching the generator.
 
 The page uses Stet's look, dialogs and icons. It leaves out these parts:
 - extra/data_table, since the script's chart is a fixed grid of pictures with headings on both sides. It has nothing to sort, and has to stay a grid on a phone.
