@@ -8,6 +8,56 @@ test "a colony's code leads back to it" (colony: Colony) {
   expect Colony.from_code(colony.code()) == colony
 }
 
+const marks: List<Text> = [
+  ".",
+  ",",
+  ")",
+  "-",
+  "_",
+  "/",
+  " ",
+  "\n",
+  "”",
+  "…",
+  "。",
+  "🐜",
+  "\u{200b}",
+]
+
+const letters_and_digits: List<Text> = ["x", "Z", "é", "ж", "蟻", "٣"]
+
+fn pick(choices: [Text], number: u8) -> Text { choices[Int(number) % choices.size] }
+
+test "a code leads to its colony whatever its capitals, and whatever marks follow it" (
+  colony: Colony,
+  capitals: u16,
+  tail: List<u8>,
+) {
+  code = colony.code()
+  var typed = ""
+  for at in 0..code.size {
+    letter = code[at..at + 1]
+    typed.add(if (capitals >> at) % 2 == 1 { letter.upper_ascii() } else { letter })
+  }
+
+  expect Colony.from_code(typed + tail.map(it => pick(marks, it)).join("")) == colony
+}
+
+test "no other slip is guessed at" (colony: Colony, place: u8, mark: u8, letter: u8) {
+  code = colony.code()
+  at = Int(place) % code.size
+  (stray_mark, stray_letter) = (pick(marks, mark), pick(letters_and_digits, letter))
+  for typed in [
+    "{code[..at]}{stray_mark}{code[at..]}",
+    "{code[..at]}{stray_letter}{code[at..]}",
+    "{code}{stray_letter}",
+    "{code}{stray_mark}{stray_letter}{stray_mark}",
+    "{code}{stray_mark}1",
+  ] {
+    expect Colony.from_code(typed) is none
+  }
+}
+
 test "every colony gets a script, which writes as its habits say" (
   colony: Colony,
   syllable: Syllable,

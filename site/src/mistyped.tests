@@ -40,3 +40,23 @@ test "any other code leads to the last colony played, with a notice until it's d
   tab.click(dismissal)
   expect notices(tab).is_empty()
 }
+
+test "an address with a code either opens the colony that it names, or says that it didn't" {
+  set_time_limit(240s)
+  (name, is_species) = each(("weaver", true), ("wEAVEr", true), ("(weaver", false), ("", false))
+  tab = open_colony("wood-7")
+  dictate(tab, "po")
+  for (number, is_number) in [("2", true), ("", false)] {
+    for (tail, is_ignored) in [("", true), ("?” ", true), (".é", false)] {
+      code = "{name}-{number}{tail}"
+      tab.visit("/?colony={code.percent_encode()}")
+      if is_species and is_number and is_ignored {
+        expect whereabouts(tab) == ["Weaver ants of maniko", "5 words left"]
+        expect tab.address() == "/?colony=weaver-2" and notices(tab).is_empty()
+      } else {
+        expect whereabouts(tab) == ["Wood ants of natuki", "5 words left"]
+        expect tab.address() == "/?colony=wood-7" and notices(tab) == [notice_at_natuki(code)]
+      }
+    }
+  }
+}
