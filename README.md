@@ -13,7 +13,6 @@ It's a web page written in Stet, whose pages are experimental. It has only been 
 ## Questions for the owner
 
 - Should a verdict spell out a wrong reading at all? It helps a learner, but it's also a free word during the exam. And where it's left out because that word is still to come, a player who knows the rule has a clue. Showing these only after the exam would close both.
-- Should a mistyped address, such as `Weaver-2` or `weaver-2.`, get a message? Now it leads silently to the last colony played, or to a new one, which a friend could take for the shared script.
 - Should a half-typed word survive a reload or a change of colony? It's at most eight sounds, and now it doesn't.
 - Is it acceptable that two tabs that save within a few milliseconds can lose one move? Saving each colony separately would narrow that, and would mean converting people's saves.
 
@@ -24,6 +23,8 @@ It's a web page written in Stet, whose pages are experimental. It has only been 
 3. **Sit the exam.** Read three new words, and assemble a fourth by tracing strokes in the sand, or by picking them as buttons. You get one try at each, and three right is a pass.
 
 Afterward you're shown the whole script, and the ants spell whatever you like. There are four species, each harder than the last. A colony's address, such as `/?colony=wood-7`, gives a friend the same script.
+
+In a colony's code, capitals don't matter, and any characters at its end that are neither letters nor digits are ignored, so `Wood-7).` is corrected to `wood-7`. The number is read as a number, so `wood-07` is too. No other guess is made. Any other code, such as `wod-7` or `wood-7x`, leads to the last colony played, or to a new one, with a notice that quotes up to 40 of its characters. That stays until you dismiss it, reload or go to another colony.
 
 The browser remembers your words and answers at the last hundred colonies, and lists the last eight. It keeps a word that's half assembled too, but not one that's half typed.
 
@@ -54,6 +55,10 @@ The proofs are about the rules' files, and cover calls that return. What the pag
 - Proved: noting a move in the journal adds it to its own colony's, and leaves every other colony's as they were, unless a full journal forgets them. It never forgets the 99 latest. Changing a draft alters no move, and no other colony's draft. The compiler checks that only `game.play` and `game.redraft` write to the browser's storage.
 - Only tested: that a visit is replayed from all of its saved moves, that a draft is kept, and that a save from the first version still reads the same. So are several tabs: one that has fallen behind catches up at its next move, and drops that move if it was meant for an earlier stage.
 
+**An address with a code opens the colony that it names, or says that it didn't.**
+- Proved: there's a notice to show exactly when the code isn't empty and isn't read as the colony that was opened.
+- Only tested: how a code is read, what the notice says, and that the page shows it, in view and marked as an alert. No real screen reader has been tried.
+
 **The rules and hints that are shown are true.** This is only tested. A reader who follows the sentences has to arrive at the whole chart, whatever a hint says without "may" has to hold for each colony, and a linguist has to predict the exam's signs from five dictated words.
 
 The page tests play whole visits, and read words of one to four signs back from the canvas's pixels, on a wide screen and on a phone. They check that a draft leaves a finger room to scroll, in windows of many shapes. The letters under marked signs are checked only through the canvas's label. The scenery, the queen and the petals aren't checked at all.
@@ -64,7 +69,7 @@ It's all in site/src.
 
 | | |
 |-|-|
-| The rules | sounds, strokes, signs, script, exam, visit |
+| The rules | sounds, strokes, signs, script, exam, visit, mistyped |
 | Inventing a script | colony, bodies, habits |
 | Where ants and fingers go | vector, layout, swarm, scene, drafting |
 | The canvas | sand, show, ground, insects |
@@ -73,7 +78,7 @@ It's all in site/src.
 
 A saved visit is a list of moves, which is replayed, and any draft of its last answer. So a change to how scripts or exams are generated changes saved visits and shared addresses too. addresses.tests is there to notice, and its answers aren't to be recorded again. The gate doesn't run slow/every_colony.stet, so run that after touching the generator.
 
-The page uses Stet's look, dialogs and icons. It leaves out these parts:
+The page uses Stet's look, dialogs and icons, and a toast for a mistyped address. It leaves out these parts:
 - extra/data_table, since the script's chart is a fixed grid of pictures with headings on both sides. It has nothing to sort, and has to stay a grid on a phone.
-- Toasts and tooltips, since verdicts and hints should stay in sight while they're studied.
+- Toasts and tooltips for verdicts and hints, since those should stay beside the signs while they're studied.
 - Tabs and shortcuts, since the stages come in a fixed order and the keys are for typing words.

@@ -57,6 +57,10 @@ main { display: grid; grid-template-columns: minmax(0, 1fr) 23rem; gap: 1rem; al
   main { grid-template-columns: minmax(0, 1fr) }
 }
 
+/* A notice lies over paper of its own color, and may quote a code that has no spaces. */
+.toast { border: 2px solid var(--primary); box-shadow: var(--lift) }
+.toast > span { overflow-wrap: anywhere }
+
 /* Sheets of paper, and what's written on them. */
 
 .paper {

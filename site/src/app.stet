@@ -1,5 +1,6 @@
 // A game in which ants spell dictated words in a script of their own, and then set an exam on it.
 import widgets/dialog
+import widgets/toasts
 import ./clearing { Clearing }
 import ./colonies { Colonies }
 import ./dictation { Dictation }
@@ -33,6 +34,8 @@ view Page() {
       </aside>
     </main>
     <dialog.ConfirmDialog/>
+    // A screen reader may pass over a polite region that's filled as the page loads.
+    <toasts.ToastList role="alert"/>
   </div>
 }
 

@@ -1,5 +1,6 @@
 // A colony is a species and a number, and everything else about it is generated from those two.
 import random { Rng }
+import unicode
 import ./bodies
 import ./habits { Effect, Habits, Mark, Pose, VowelHabit }
 import ./script { Script }
@@ -21,10 +22,15 @@ pub data Colony { species: Species, number: Number }
 // How a colony is named in an address, as in "wood-42".
 pub fn Colony.code(self) -> Text { "{@species.name}-{@number}" }
 
+// Capitals don't matter, and nor does what a sentence leaves on the end, such as a full stop.
 pub fn Colony.from_code(code: Str) -> Colony? {
-  (name, some(digits)) = code.cut('-') else return none
-  Colony { species: try Species.from_name(name), number: try Number.of(try digits.to_int()) }
+  (kept, _) = unicode.split_suffix_where(code, char => not is_letter_or_digit(char))
+  (name, some(digits)) = kept.cut('-') else return none
+  species = try Species.from_name(name.lower_ascii())
+  Colony { species, number: try Number.of(try digits.to_int()) }
 }
+
+fn is_letter_or_digit(char: Char) -> Bool { unicode.is_letter(char) or unicode.is_digit(char) }
 
 pub type Purpose = habits | naming | exam | scenery
 

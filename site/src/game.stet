@@ -1,9 +1,11 @@
 // The state of the game: which colony is being visited, and what has been done there.
 import router
 import storage
+import widgets/toasts
 import ./colony { Colony, Species, colonies_per_species }
 import ./drafting { Spot }
 import ./journal { Journal }
+import ./mistyped
 import ./signs { Sign }
 import ./sounds { Word }
 import ./visit { Move, Visit }
@@ -15,9 +17,9 @@ pub live records = @saved.value.records
 // An address that names no colony leads to the one that was played last, or else to a new one.
 var home = @records.first()?.colony else random_colony(:garden)
 
-live addressed = Colony.from_code(router.query("colony") else "")
+live code = router.query("colony") else ""
 
-pub live colony = @addressed else @home
+pub live colony = Colony.from_code(@code) else @home
 
 // The moves are a value of their own so that a change to the draft doesn't replay them.
 live moves = @saved.value.moves_at(@colony)
@@ -25,10 +27,16 @@ pub live visit = Visit.replay(@colony, @moves)
 
 // This runs however the player came to a colony, which may have been by Back or Forward.
 task arrive {
-  restart on @addressed
+  restart on @colony
 
-  if @addressed is none { router.replace("?colony={@colony.code()}") }
   @requested = none
+  notice = mistyped.notice(@code, @colony)
+  if @code != @colony.code() { router.replace("?colony={@colony.code()}") }
+
+  // Only a toast with a button goes when its task stops, as this one does at the next colony.
+  if notice is some(text) {
+    _ = await toasts.show_with_button(text, "OK", kind: :warning, duration: 0s)
+  }
 }
 
 fn random_colony(species: Species) -> Colony {

@@ -1,5 +1,4 @@
-// Addresses whose code isn't quite a colony's, or isn't one at all.
-import test_tabs { BrowserTab, css }
+import test_tabs { BrowserTab, css, open_blank_tab, wait }
 import ./player { dictate, open_colony }
 
 with test_tabs
@@ -58,5 +57,57 @@ test "an address with a code either opens the colony that it names, or says that
         expect tab.address() == "/?colony=wood-7" and notices(tab) == [notice_at_natuki(code)]
       }
     }
+  }
+}
+
+test "an address with no code, or an empty one, gets no notice" {
+  tab = open_colony("wood-7")
+  dictate(tab, "po")
+  for address in ["/", "/?colony="] {
+    tab.visit(address)
+    expect tab.address() == "/?colony=wood-7" and notices(tab).is_empty()
+  }
+}
+
+test "a notice outlasts a long wait, but not a reload or a move to another colony" {
+  set_time_limit(120s)
+  tab = open_colony("wood-7")
+  dictate(tab, "po")
+  tab.set_frame_rate(1)
+
+  // Nothing is left of this code once its end is ignored, but it isn't an empty one.
+  tab.visit("/?colony=...")
+  wait(1m)
+  tab.click("Other colonies")
+  tab.click(css(".past", showing: "Wood ants"))
+  expect notices(tab) == [notice_at_natuki("...")]
+  tab.reload()
+  expect notices(tab).is_empty()
+
+  tab.visit("/?colony=weever-2")
+  tab.click("Other colonies")
+  tab.click(css(".species", showing: "Weaver ants"))
+  expect notices(tab).is_empty()
+  tab.back()
+  expect tab.address() == "/?colony=wood-7" and notices(tab).is_empty()
+}
+
+test "a long code is quoted in part and as plain text, and the notice is all in view" {
+  set_time_limit(120s)
+
+  // In the short window, the page scrolls down to the field that has the focus.
+  (width, height) = each((340, 700), (860, 330))
+  tab = open_blank_tab()
+  tab.set_frame_rate(10)
+  tab.resize(width, height)
+  tab.visit("/?colony=<b>{"x".repeat(300)}")
+  wait(1s)
+  [text] = notices(tab) else panic("there's one notice")
+  expect text.starts_with("You’re with the garden ants of {tab.texts(css(".masthead .name"))[0]},")
+  expect text.ends_with(" “<b>{"x".repeat(37)}”…") and tab.count(css(".toast b")) == 0
+  expect not tab.overflows_horizontally(css("html"))
+  for box in tab.bounding_boxes(css(".toast, .toast > *")) {
+    expect 0.0 <= box.x and box.x + box.width <= F64(width)
+    expect 0.0 <= box.y and box.y + box.height <= F64(height)
   }
 }
