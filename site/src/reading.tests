@@ -43,6 +43,28 @@ test "a wrong reading is shown as the ants would have spelled it" {
   expect tab.texts(css(".mark")) == ["✗"]
 }
 
+test "a wrong reading is repeated in letters, and its verdict doesn't hint at a later word" {
+  set_time_limit(120s)
+
+  // The last word is nupa.
+  third = each("nupa", "nupu")
+  tab = open_colony("wood-7")
+  sit_exam(tab)
+  answer(tab, "papipopu")
+  expect tab.is_visible("Not quite.") and tab.count(css(".desk .inked")) == 0
+  expect tab.texts(css("#verdict p")) == ["These signs say “tosu”.", "You read “papipopu”."]
+  for reading in ["pumok", third] {
+    tab.click("Next word")
+    answer(tab, reading)
+  }
+
+  expect tab.is_visible("Not quite.") and tab.count(css(".desk .inked")) == 0
+  expect tab.texts(css("#verdict p")) == [
+    "These signs say “siman”, “simana” or “simano”. Each is accepted, since a last vowel may have vanished.",
+    "You read “{third}”.",
+  ]
+}
+
 test "every reading that the script allows is accepted, and no other" {
   set_time_limit(120s)
   (reading, mark) = each(("pumoka", "✓"), ("pumoko", "✓"), ("pumok", "✓"), ("pumoki", "✗"))
