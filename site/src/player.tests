@@ -82,12 +82,17 @@ pub fn assemble(tab: BrowserTab, bench: Str, description: Str) {
   for stroke in description.split_text(", ") { tab.click(in_row(bench, stroke)) }
 }
 
-// Finishes the exam with these readings, and a written word that's wrong.
-pub fn finish(tab: BrowserTab, readings: [Str]) {
-  read_all(tab, readings)
+// Answers the last question wrongly, with a top spoke as each sign.
+pub fn hand_in_spokes(tab: BrowserTab) {
   tab.click("Strokes as buttons")
   assemble(tab, "Left sign", "top spoke")
   assemble(tab, "Right sign", "top spoke")
   tab.click("Hand it in")
+}
+
+// Finishes the exam with these readings, and a written word that's wrong.
+pub fn finish(tab: BrowserTab, readings: [Str]) {
+  read_all(tab, readings)
+  hand_in_spokes(tab)
   tab.click("See your result")
 }

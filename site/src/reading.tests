@@ -1,6 +1,6 @@
 import test_tabs { BrowserTab, css }
 import ./colony { Colony }
-import ./player { answer, dictate, noted, open_colony, signs_on_sand, sit_exam }
+import ./player { answer, dictate, hand_in_spokes, noted, open_colony, signs_on_sand, sit_exam }
 import ./sounds { dotted, letters, parse }
 import ./visit { Visit }
 
@@ -173,4 +173,33 @@ test "no word's signs are on the page before its turn, whichever exam word is gu
   }
 
   expect not shows_signs(tab, spellings[3])
+}
+
+// All that the page shows from the first verdict to the last, but for the letters of each reading.
+fn screens_of_exam(colony: Colony, readings: [Text]) -> List<Text> {
+  tab = open_colony(colony.code())
+  var screens = List<Text>()
+  sit_exam(tab)
+  for reading in readings {
+    answer(tab, reading)
+    expect tab.is_visible("Not quite.")
+    screens.push(tab.screen().replace("“{reading}”", "“…”"))
+    tab.click("Next word")
+    screens.push(tab.screen())
+  }
+
+  hand_in_spokes(tab)
+  screens.push(tab.screen())
+  tab.store(:local, "journal", none)
+  tab.close()
+  screens
+}
+
+test "until the exam is over, the page is the same whatever the wrong readings were" {
+  set_time_limit(240s)
+  colony = each(Colony { species: :garden, number: 1 }, Colony { species: :weaver, number: 2 })
+  paper = Visit.replay(colony, [:sit_exam]).paper.map(word => letters(word))
+  plain = screens_of_exam(colony, ["a", "a", "a"])
+  expect screens_of_exam(colony, paper[1..]) == plain
+  expect screens_of_exam(colony, ["papipopu", letters(colony.name()), paper[0]]) == plain
 }

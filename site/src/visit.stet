@@ -212,6 +212,9 @@ pub fn Visit.is_passed(self) -> Bool {
 pub fn Visit.misread_signs(self, question: Int) -> List<Sign>? {
   require 0 <= question < @answers.size
 
+  // The ants take no dictation during the exam.
+  claim if @stage() != :finished { result is none }
+
   // They never give away a word that's still to come.
   spec to_come = @paper[@answers.size..]
   claim every word in to_come { result != some(@script.spell(word)) }
