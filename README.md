@@ -12,7 +12,6 @@ It's a web page written in Stet, whose pages are experimental. It has only been 
 
 ## Questions for the owner
 
-- Should a verdict spell out a wrong reading at all? It helps a learner, but it's also a free word during the exam. And where it's left out because that word is still to come, a player who knows the rule has a clue. Showing these only after the exam would close both.
 - Should a half-typed word survive a reload or a change of colony? It's at most eight sounds, and now it doesn't.
 - Is it acceptable that two tabs that save within a few milliseconds can lose one move? Saving each colony separately would narrow that, and would mean converting people's saves.
 
@@ -22,7 +21,7 @@ It's a web page written in Stet, whose pages are experimental. It has only been 
 2. **Compare** the signs in your notebook. Pick one to trace it, pick another to lay it over, and turn the tracing until they match.
 3. **Sit the exam.** Read three new words, and assemble a fourth by tracing strokes in the sand, or by picking them as buttons. You get one try at each, and three right is a pass.
 
-Afterward you're shown the whole script, and the ants spell whatever you like. There are four species, each harder than the last. A colony's address, such as `/?colony=wood-7`, gives a friend the same script.
+A verdict repeats a wrong reading in letters only. Afterward the result lists each wrong answer beside the word that was set, with the signs of both. You're shown the whole script too, and the ants spell whatever you like. There are four species, each harder than the last. A colony's address, such as `/?colony=wood-7`, gives a friend the same script.
 
 In a colony's code, capitals don't matter, and any characters at its end that are neither letters nor digits are ignored, so `Wood-7).` is corrected to `wood-7`. The number is read as a number, so `wood-07` is too. No other guess is made. Any other code, such as `wod-7` or `wood-7x`, leads to the last colony played, or to a new one, with a notice that quotes up to 40 of its characters. That stays until you dismiss it, reload or go to another colony.
 
@@ -42,8 +41,12 @@ The proofs are about the rules' files, and cover calls that return. What the pag
 - Only tested: that the generator ends and its scripts pass, which slow/every_colony.stet tries at every address. So is that different sets of strokes look different, and that every stroke is in view whatever the window's shape.
 
 **Exam words are new.**
-- Proved: whatever moves are made, no exam word is the colony's name or a dictated word, or is spelled like one of those or like another exam word. Before the exam, the word that's chosen for the sand is always one from the notebook. A verdict spells out a wrong reading, unless that would show the signs of a word that's still to come.
+- Proved: whatever moves are made, no exam word is the colony's name or a dictated word, or is spelled like one of those or like another exam word. Before the exam, the word that's chosen for the sand is always one from the notebook.
 - Only tested: that the search for such words ends, that it favors unseen syllables, and that the page doesn't give a word or the rules away too soon.
+
+**Until the exam is over, no wrong reading is spelled, and no verdict depends on the words still to come.**
+- Proved: the list of wrong answers is empty until then. Afterward it has just the answers that lost their marks, in order, each with its own word and the signs of both, which always differ.
+- Only tested: that the page shows that list, and that before it nothing on the page depends on which wrong reading was given, apart from its letters. So is the wording of a verdict.
 
 **The examiner accepts every reading that the script allows.**
 - Proved: an answer gets its mark exactly when it's a reading that's spelled as that question's word is, or a written word with the right signs in order. That word is the one that's chosen for the sand. The score counts those marks, and a pass is a finished exam with three or more.
@@ -79,6 +82,6 @@ It's all in site/src.
 A saved visit is a list of moves, which is replayed, and any draft of its last answer. So a change to how scripts or exams are generated changes saved visits and shared addresses too. addresses.tests is there to notice, and its answers aren't to be recorded again. The gate doesn't run slow/every_colony.stet, so run that after touching the generator.
 
 The page uses Stet's look, dialogs and icons, and a toast for a mistyped address. It leaves out these parts:
-- extra/data_table, since the script's chart is a fixed grid of pictures with headings on both sides. It has nothing to sort, and has to stay a grid on a phone.
+- extra/data_table, since the script's chart is a fixed grid of pictures with headings on both sides. It has nothing to sort, and has to stay a grid on a phone. The wrong answers are a plain list of four at most.
 - Toasts and tooltips for verdicts and hints, since those should stay beside the signs while they're studied.
 - Tabs and shortcuts, since the stages come in a fixed order and the keys are for typing words.

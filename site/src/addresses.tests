@@ -115,4 +115,5 @@ test "a visit that was saved by the first version keeps its words and its marks"
   expect tab.texts(css(".notebook .word"))
     == ["na·tu·ki", "mi", "to·su", "pu·mo·ka", "si·ma·no", "nu·pa"]
   expect tab.texts(css(".mark")) == ["✓", "✗", "✓", "✓"]
+  expect tab.texts(css(".corrections p")) == ["Word 2 was “pumoka”", "You read “a”"]
 }

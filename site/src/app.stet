@@ -3,6 +3,7 @@ import widgets/dialog
 import widgets/toasts
 import ./clearing { Clearing }
 import ./colonies { Colonies }
+import ./corrections { Corrections }
 import ./dictation { Dictation }
 import ./game
 import ./guide { Guide }
@@ -28,6 +29,7 @@ view Page() {
         <Desk/>
       </div>
       <aside>
+        <Corrections/>
         if game.visit.stage() == :finished { <Solution/> }
         <Notebook/>
         <TracingPaper/>

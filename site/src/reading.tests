@@ -32,15 +32,7 @@ test "the ants form the exam word, and nothing gives it away" {
   answer(tab, "tosu")
   expect tab.screen().contains("to·su") and tab.is_visible("These signs say “tosu”.")
   expect tab.is_visible("Right. The queen nods.") and tab.is_focused("Next word")
-}
-
-test "a wrong reading is shown as the ants would have spelled it" {
-  tab = open_colony("wood-7")
-  sit_exam(tab)
-  answer(tab, "su")
-  expect tab.is_visible("Not quite.") and tab.is_visible("Your “su” would be")
-  expect tab.name_of(css(".example .inked")) == tosu[1]
-  expect tab.texts(css(".mark")) == ["✗"]
+  expect tab.count(css("#verdict p")) == 1
 }
 
 test "a wrong reading is repeated in letters, and its verdict doesn't hint at a later word" {
@@ -53,6 +45,7 @@ test "a wrong reading is repeated in letters, and its verdict doesn't hint at a 
   answer(tab, "papipopu")
   expect tab.is_visible("Not quite.") and tab.count(css(".desk .inked")) == 0
   expect tab.texts(css("#verdict p")) == ["These signs say “tosu”.", "You read “papipopu”."]
+  expect tab.texts(css(".mark")) == ["✗"]
   for reading in ["pumok", third] {
     tab.click("Next word")
     answer(tab, reading)

@@ -56,9 +56,11 @@ test "a weaver colony's quirks are all explained" {
   }
 }
 
-test "four right answers earn the top title" {
+test "four right answers earn the top title, and no list of wrong ones" {
+  set_time_limit(120s)
+  (second, third) = each(("pumoka", "simano"), ("pumoko", "siman"))
   tab = open_colony("wood-7")
-  read_all(tab, ["tosu", "pumoka", "simano"])
+  read_all(tab, ["tosu", second, third])
   tab.click("Strokes as buttons")
   assemble(tab, "Left sign", "lower left curve, upper right wall, lower right wall, right floor")
   assemble(tab, "Left sign", "left hook, ring beneath, right hook")
@@ -66,6 +68,7 @@ test "four right answers earn the top title" {
   tab.click("Hand it in")
   tab.click("See your result")
   expect tab.texts(css(".score")) == ["4 of 4. The queen names you Royal Scribe."]
+  expect tab.count(css(".corrections")) == 0
 }
 
 test "two right answers lead to another colony of the same species" {

@@ -3,7 +3,6 @@ import ./exam { paper_size }
 import ./game
 import ./ink { InkedWord }
 import ./reading { Heading }
-import ./signs { Sign }
 import ./sounds { letters }
 import ./wording { either }
 
@@ -27,13 +26,12 @@ pub view Verdict(question: Int) {
           "These signs say {either(readings)}."
           if readings.size > 1 { " Each is accepted, since a last vowel may have vanished." }
         </p>
-        if game.visit.misread_signs(question) is some(signs) {
-          <Example caption="Your “{letters(reading)}” would be" signs={signs}/>
-        }
+        // Its signs would be a free word of dictation, so they wait for the result.
+        if not is_right { <p>"You read “{letters(reading)}”."</p> }
       }
       :writing(signs) => {
         <p>"The ants are showing you how they write “{letters(word)}”."</p>
-        <Example caption="You wrote" signs={signs}/>
+        <div class="row example"><p>"You wrote"</p><InkedWord signs={signs}/></div>
       }
     }
   </div>
@@ -42,8 +40,4 @@ pub view Verdict(question: Int) {
       if question + 1 < paper_size { "Next word" } else { "See your result" }
     </button>
   </footer>
-}
-
-view Example(caption: Str, signs: [Sign]) {
-  <div class="row example"><p>{caption}</p><InkedWord signs={signs}/></div>
 }

@@ -208,30 +208,59 @@ pub fn Visit.is_passed(self) -> Bool {
   @stage() == :finished and @score() >= exam.pass_mark
 }
 
-// The signs that a verdict shows for a wrong reading, so that the player can see the difference.
-pub fn Visit.misread_signs(self, question: Int) -> List<Sign>? {
-  require 0 <= question < @answers.size
+// A wrong answer and the word that was set, with the signs of each.
+pub data Correction {
+  question: Int,
+  word: Word,
+  word_signs: List<Sign>,
+  answer: Answer,
+  answer_signs: List<Sign>,
+}
 
+pub fn Visit.corrections(self) -> List<Correction> {
   // The ants take no dictation during the exam.
-  claim if @stage() != :finished { result is none }
+  claim if @stage() != :finished { result.is_empty() }
 
-  // They never give away a word that's still to come.
-  spec to_come = @paper[@answers.size..]
-  claim every word in to_come { result != some(@script.spell(word)) }
-
-  // Any other wrong reading is spelled as the ants would spell it, and nothing else is.
-  claim match @answers[question] {
-    :reading(reading) if not deserves_mark(self, question) => result == some(@script.spell(reading))
-      or (result is none and any word in to_come { @script.spell(word) == @script.spell(reading) })
-    else => result is none
+  // Afterward there's one for each answer that lost its mark, in the order of the questions.
+  claim if @stage() == :finished {
+    result.map(it => it.question) == range_list(0, 4).filter(at => not deserves_mark(self, at))
   }
 
-  :reading(reading) = @answers[question] else return none
-  if @marks()[question] or not exam.is_new(@script, reading, @paper[@answers.size..]) {
-    return none
+  // Each has its own question's word and answer, spelled as the ants would spell them.
+  claim every it in result {
+    it.word == @paper[it.question] and it.word_signs == @script.spell(it.word)
   }
 
-  @script.spell(reading)
+  claim every it in result {
+    it.answer == @answers[it.question] and match it.answer {
+      :reading(reading) => it.answer_signs == @script.spell(reading)
+      :writing(signs) => it.answer_signs == signs
+    }
+  }
+
+  // Nobody is told that they were wrong, and then shown the same signs twice.
+  claim every it in result { it.answer_signs != it.word_signs }
+
+  if @stage() != :finished { return [] }
+  var corrections = List<Correction>()
+  for question, is_right in @marks() {
+    if is_right { continue }
+    (word, answer) = (@paper[question], @answers[question])
+    answer_signs = match answer {
+      :reading(reading) => @script.spell(reading)
+      :writing(signs) => signs
+    }
+
+    corrections.push(Correction {
+      question,
+      word,
+      word_signs: @script.spell(word),
+      answer,
+      answer_signs,
+    })
+  }
+
+  corrections
 }
 
 // The page refuses a reading that's too long, and a draft with a blank sign or too few signs. It
