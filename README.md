@@ -10,22 +10,17 @@ It's a web page written in Stet, whose pages are experimental. It has only been 
     stet run slow/every_colony.stet    # tries every address, in about four minutes
     stet release        # writes the site to site/dist
 
-## Questions for the owner
-
-- Should a half-typed word survive a reload or a change of colony? It's at most eight sounds, and now it doesn't.
-- Is it acceptable that two tabs that save within a few milliseconds can lose one move? Saving each colony separately would narrow that, and would mean converting people's saves.
-
 ## How to play
 
 1. **Dictate** words of up to four syllables, made from *p t k m n s* and *a i o u*. Each consonant has a shape. A vowel may turn it, flip it, add a mark to it, or vanish at the end of a word.
 2. **Compare** the signs in your notebook. Pick one to trace it, pick another to lay it over, and turn the tracing until they match.
-3. **Sit the exam.** Read three new words, and assemble a fourth by tracing strokes in the sand, or by picking them as buttons. You get one try at each, and three right is a pass.
+3. **Sit the exam.** Read three new words, and assemble a fourth by tracing strokes in the sand, or by picking them as buttons. The words may have sounds that you never tried. You get one try at each, and three right is a pass.
 
 A verdict repeats a wrong reading in letters only. Afterward the result lists each wrong answer beside the word that was set, with the signs of both. You're shown the whole script too, and the ants spell whatever you like. There are four species, each harder than the last. A colony's address, such as `/?colony=wood-7`, gives a friend the same script.
 
 In a colony's code, capitals don't matter, and any characters at its end that are neither letters nor digits are ignored, so `Wood-7).` is corrected to `wood-7`. The number is read as a number, so `wood-07` is too. No other guess is made. Any other code, such as `wod-7` or `wood-7x`, leads to the last colony played, or to a new one, with a notice that quotes up to 40 of its characters. That stays until you dismiss it, reload or go to another colony.
 
-The browser remembers your words and answers at the last hundred colonies, and lists the last eight. It keeps a word that's half assembled too, but not one that's half typed.
+The browser remembers your words and answers at the last hundred colonies, and lists the last eight. It keeps a word that's half assembled too, but not one that's half typed. If two tabs save within a few milliseconds of each other, one move can be lost.
 
 ## The rules that it keeps
 
