@@ -14,13 +14,28 @@ It's a web page written in Stet, whose pages are experimental. It has only been 
 
 1. **Dictate** words of up to four syllables, made from *p t k m n s* and *a i o u*. Each consonant has a shape. A vowel may turn it, flip it, add a mark to it, or vanish at the end of a word.
 2. **Compare** the signs in your notebook. Pick one to trace it, pick another to lay it over, and turn the tracing until they match.
-3. **Sit the exam.** Read three new words, and assemble a fourth by tracing strokes in the sand, or by picking them as buttons. The words may have sounds that you never tried. You get one try at each, and three right is a pass.
+3. **Keep a theory** of the script, if you like, and see which words fit it.
+4. **Sit the exam.** Read three new words, and assemble a fourth by tracing strokes in the sand, or by picking them as buttons. The words may have sounds that you never tried. You get one try at each, and three right is a pass.
 
-A verdict repeats a wrong reading in letters only. Afterward the result lists each wrong answer beside the word that was set, with the signs of both. You're shown the whole script too, and the ants spell whatever you like. There are four species, each harder than the last. A colony's address, such as `/?colony=wood-7`, gives a friend the same script.
+A verdict paints each syllable under its sign, with a vowel that vanished in parentheses, as in “k(a)”. It repeats a wrong reading in letters only. Afterward the result lists each wrong answer beside the word that was set, with the signs of both. You're shown the whole script too, and the ants spell whatever you like. There are four species, each harder than the last. A colony's address, such as `/?colony=wood-7`, gives a friend the same script.
 
 In a colony's code, capitals don't matter, and any characters at its end that are neither letters nor digits are ignored, so `Wood-7).` is corrected to `wood-7`. The number is read as a number, so `wood-07` is too. No other guess is made. Any other code, such as `wod-7` or `wood-7x`, leads to the last colony played, or to a new one, with a notice that quotes up to 40 of its characters. That stays until you dismiss it, reload or go to another colony.
 
-The browser remembers your words and answers at the last hundred colonies, and lists the last eight. It keeps a word that's half assembled too, but not one that's half typed. If two tabs save within a few milliseconds of each other, one move can be lost.
+The browser remembers your words, answers and theory at the last hundred colonies, and lists the last eight. It keeps a word that's half assembled too, but not one that's half typed. If two tabs save within a few milliseconds of each other, one move or one change to a theory can be lost.
+
+### Your theory
+
+Each visit has a panel, "Your theory", with the same choices at every colony. No guess is refused, even if it makes two signs alike.
+
+- **Shapes.** Trace a sign, turn it as you like, and give it to a consonant or to the silent shape. It's copied as it lies, without its marks.
+- **Vowels.** Each has an effect, which is a turn and then a mark. Choosing just one of those for an unknown effect leaves the other as none. A vowel can be split, with one effect for *p*, *t* and *k* and another for the rest and the silent shape. Both halves begin with the effect that it had. Joined again, it keeps the effect for *p*, *t* and *k*, or the other if that one's unknown.
+- **Words.** Say which last vowels vanish after a consonant, and which way words run. At first none vanishes, and they run from left to right.
+
+Shapes and effects begin unknown, and can be made unknown again. Your chart has the 34 cells of the final one, so the silent shape shows in it only with a vowel. A cell is blank if its shape or its effect is unknown. Your signs are in dashed violet, on the tracing paper too. Picking one never lights up a sign of the ants', nor the other way round, since that would read an exam word for you.
+
+The theory spells the colony's name, each dictated word, and each exam word that has had its verdict. A word **clashes** if a sign that the theory can make differs from the ants' sign in that place, **fits** if it makes every sign and none differs, and is otherwise **open**. The panel counts them. Unless your chart is blank, the notebook says which each word is, and shows your sign beneath each one that clashes.
+
+You may change the theory all through the exam, up to pressing "See your result". A change counts as playing at that colony. With the result the theory is fixed, and marked by its signs: you're told how many cells were right, wrong and blank, and whether your direction and vanishing vowels were right, and each wrong sign is shown with the true one. If your chart is blank, the panel goes and the result says nothing of it. The exam's score is unaffected.
 
 ## The rules that it keeps
 
