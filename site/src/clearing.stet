@@ -2,7 +2,7 @@
 import ./game
 import ./sand { Sand }
 import ./scene { Scene }
-import ./sounds { dotted, letters, syllables }
+import ./sounds { dotted }
 
 live spelled = game.visit.script.spell(game.word_on_sand)
 
@@ -11,7 +11,11 @@ live scene = match game.visit.stage() {
   :reading(_) => Scene { signs: @spelled, has_queen: true }
   // The queen steps out, since on a phone she would be standing on the strokes.
   :writing => Scene { signs: game.draft, is_draft: true }
-  :marked(_) => Scene { signs: @spelled, glosses: glosses(), has_queen: true }
+  :marked(_) => Scene {
+    signs: @spelled,
+    glosses: game.visit.script.glosses(game.word_on_sand),
+    has_queen: true,
+  }
   :finished => Scene { signs: @spelled, has_queen: true, is_festive: game.visit.is_passed() }
 }
 
@@ -19,10 +23,6 @@ live caption = match game.visit.stage() {
   :reading(_) => "Read this"
   :writing => "Write {dotted(game.word_on_sand)}"
   else => dotted(game.word_on_sand)
-}
-
-fn glosses() -> List<Text> {
-  game.visit.script.laid_out(syllables(game.word_on_sand).map(it => letters(it.sounds())))
 }
 
 pub view Clearing() {

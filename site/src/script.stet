@@ -1,6 +1,6 @@
 // A colony's way of writing, and the readings that it allows.
 import ./signs { Sign }
-import ./sounds { Consonant, Sound, Syllable, Vowel, Word, syllables }
+import ./sounds { Consonant, Sound, Syllable, Vowel, Word, letters, syllables }
 
 pub type Direction = left_to_right | right_to_left
 
@@ -89,6 +89,17 @@ pub fn Script.spell(self, word: [Sound]) -> List<Sign> {
   claim terminates
 
   @laid_out(syllables(@written(word)).map(syllable => @sign(syllable)))
+}
+
+// What each of those signs says. A vowel that vanished is in parentheses, as in "k(a)".
+pub fn Script.glosses(self, word: [Sound]) -> List<Text> {
+  written = @written(word)
+  var spoken = syllables(written).map(syllable => letters(syllable.sounds()))
+  if written.size < word.size {
+    spoken[spoken.size - 1].add("({letters(word[written.size..])})")
+  }
+
+  @laid_out(spoken)
 }
 
 // Takes things in the order that they're spoken, and gives them from left to right.

@@ -29,6 +29,14 @@ test "a vowel vanishes only at the end of a word, after a consonant" {
   expect plain_script([:a], direction: :right_to_left).spell(parse("tata")) == [bare_t, ta]
 }
 
+test "a gloss puts a vowel in parentheses only where it vanished" {
+  expect plain_script([:a]).glosses(parse("tata")) == ["ta", "t(a)"]
+  expect plain_script([:o]).glosses(parse("tata")) == ["ta", "ta"]
+  expect plain_script([:a]).glosses(parse("pia")) == ["pi", "a"]
+  expect plain_script([:a]).glosses(parse("pit")) == ["pi", "t"]
+  expect plain_script([:a], direction: :right_to_left).glosses(parse("pita")) == ["t(a)", "pi"]
+}
+
 test "a bare consonant at the end may hide any vanishing vowel, or none" {
   script = plain_script([:a, :u])
   word = parse(each("pit", "pita", "pitu"))

@@ -6,11 +6,14 @@ import ./sounds { parse }
 with test_tabs
 
 // Letters are told apart by their outline, which needs no picture of the font: t, k and i rise
-// above the others, and p hangs beneath the line.
+// above the others, and p hangs beneath the line. Parentheses do both.
 data Outline { rises: Bool, hangs: Bool }
 
 fn outline_of(syllable: Str) -> Outline {
-  Outline { rises: syllable.bytes.any(it => it is 't' | 'k' | 'i'), hangs: syllable.has('p') }
+  Outline {
+    rises: syllable.bytes.any(it => it is 't' | 'k' | 'i' | '('),
+    hangs: syllable.bytes.any(it => it is 'p' | '('),
+  }
 }
 
 // The outline of what's painted under the middle of each sign, from left to right.
@@ -47,11 +50,11 @@ test "each syllable of a marked word is painted under its own sign" {
   (colony, paper) = each(
     (
       Colony { species: :wood, number: 7 },
-      [("tosu", "to su"), ("pumoka", "pu mo ka"), ("simano", "si ma no"), ("nupa", "nu pa")],
+      [("tosu", "to su"), ("pumoka", "pu mo k(a)"), ("simano", "si ma n(o)"), ("nupa", "nu p(a)")],
     ),
     (
       Colony { species: :weaver, number: 2 },
-      [("napo", "po na"), ("sanoki", "ki no sa"), ("kusipa", "pa si ku"), ("minu", "nu mi")],
+      [("napo", "po na"), ("sanoki", "ki no sa"), ("kusipa", "p(a) si ku"), ("minu", "nu mi")],
     ),
   )
 
@@ -64,6 +67,7 @@ test "each syllable of a marked word is painted under its own sign" {
     if question < 3 { answer(tab, word) } else { hand_in_spokes(tab) }
     expect signs_on_sand(tab, signs.size) == signs
     expect outlines_on_sand(tab, signs.size) == outlines
+    expect tab.name_of(css("canvas")).ends_with("they say {from_left.replace(" ", ", ")}")
     tab.click(if question < 3 { "Next word" } else { "See your result" })
     wait(1s)
   }

@@ -85,7 +85,7 @@ test "the word passes only if every stroke is right, and the signs are in order"
   tab.click("Hand it in")
   expect tab.texts(css(".mark")) == ["✗", "✗", "✗", mark]
   expect tab.name_of(css(".example .inked:first-child")) == left
-  expect drafted(tab) == "{nu}; {p}. From the left, they say nu, pa"
+  expect drafted(tab) == "{nu}; {p}. From the left, they say nu, p(a)"
 }
 
 test "a double click doesn't skip a verdict" {
