@@ -24,7 +24,7 @@ pub table Mark | strokes: List<Stroke>                    | phrase: Str {
 // What a vowel does to its consonant.
 pub type Effect = pose(Pose) | mark(Mark) | both(Pose, Mark)
 
-fn Pose.apply(self, sign: Sign) -> Sign {
+pub fn Pose.apply(self, sign: Sign) -> Sign {
   match self {
     :clockwise => sign.turned()
     :half_turn => sign.turned(quarters: 2)
@@ -33,7 +33,7 @@ fn Pose.apply(self, sign: Sign) -> Sign {
   }
 }
 
-fn Mark.apply(self, sign: Sign) -> Sign { Sign(sign.strokes() + @strokes) }
+pub fn Mark.apply(self, sign: Sign) -> Sign { Sign(sign.strokes() + @strokes) }
 
 pub fn Effect.apply(self, body: Sign) -> Sign {
   match self {

@@ -1,0 +1,155 @@
+// What the player believes about a script. Nothing here knows how the ants really write.
+import ./habits { Mark, Pose }
+import ./script { Direction }
+import ./signs { Sign }
+import ./sounds { Consonant, Syllable, Vowel }
+
+// What a vowel is thought to do: a turn, and then a mark.
+pub data Guess { turn: Pose? = none, mark: Mark? = none }
+
+pub fn Guess.apply(self, shape: Sign) -> Sign {
+  turned = if @turn is some(pose) { pose.apply(shape) } else { shape }
+  if @mark is some(mark) { mark.apply(turned) } else { turned }
+}
+
+// An effect is none while it's unknown.
+pub type VowelGuess = whole(Guess?) | split(after_stops: Guess?, otherwise: Guess?)
+
+// Which consonants an effect is for. The silent shape is among the others.
+pub type Part = both | stops | others
+
+pub fn VowelGuess.effect(self, is_after_stop: Bool) -> Guess? {
+  match self {
+    :whole(guess) => guess
+    :split(after_stops, otherwise) => if is_after_stop { after_stops } else { otherwise }
+  }
+}
+
+// These are in the order of `Consonant.all`, with the silent shape last, and of `Vowel.all`.
+pub type Shapes = List<Sign?> where it.size == 7
+pub type VowelGuesses = List<VowelGuess> where it.size == 4
+
+pub data Theory {
+  shapes: Shapes = List.filled(7, none),
+  vowels: VowelGuesses = List.filled(4, VowelGuess.whole(none)),
+  vanishing: List<Vowel> = [],
+  direction: Direction = :left_to_right,
+}
+
+// A chart's rows. The one with no consonant is the silent shape's.
+pub const rows: List<Consonant?> = [:p, :t, :k, :m, :n, :s, none]
+
+// A chart's 34 cells, row by row. The silent shape is never written alone.
+pub const cells = rows.flat_map(consonant => cells_of(consonant))
+
+fn cells_of(consonant: Consonant?) -> List<Syllable> {
+  voiced = Vowel.all.map(vowel => Syllable { consonant, vowel })
+  if consonant is none { voiced } else { [Syllable { consonant, vowel: none }] + voiced }
+}
+
+fn row_of(consonant: Consonant?) -> Int {
+  if consonant is some(it) { Int(it) } else { Consonant.all.size }
+}
+
+pub fn Theory.shape(self, consonant: Consonant?) -> Sign? { @shapes[row_of(consonant)] }
+pub fn Theory.vowel(self, vowel: Vowel) -> VowelGuess { @vowels[Int(vowel)] }
+
+pub fn Theory.sign(self, syllable: Syllable) -> Sign? {
+  // A cell is blank just when its shape or its effect is unknown.
+  spec is_after_stop = syllable.consonant is some(:p | :t | :k)
+  claim (result is none)
+    == (@shape(syllable.consonant) is none
+      or (syllable.vowel is some(vowel) and @vowel(vowel).effect(is_after_stop) is none))
+
+  shape = try @shape(syllable.consonant)
+  vowel = syllable.vowel else return shape
+  guess = try @vowel(vowel).effect(syllable.consonant?.is_stop() else false)
+  guess.apply(shape)
+}
+
+pub fn Theory.is_blank(self) -> Bool { cells.all(cell => @sign(cell) is none) }
+
+// Each of these names one entry, so that it can be made on top of another tab's changes.
+pub type Change =
+  | shape(consonant: Consonant?, tracing: Sign?)
+  | effect(Vowel, Part, Revision)
+  | split(Vowel, is_split: Bool)
+  | vanish(Vowel, vanishes: Bool)
+  | direction(Direction)
+
+pub type Revision = turn(Pose?) | mark(Mark?) | forget
+
+fn Revision.apply(self, guess: Guess?) -> Guess? {
+  match self {
+    :turn(turn) => Guess { turn, mark: guess?.mark }
+    :mark(mark) => Guess { turn: guess?.turn, mark }
+    :forget => none
+  }
+}
+
+fn VowelGuess.revised(self, part: Part, revision: Revision) -> VowelGuess {
+  if part == :both and self is :whole(guess) { return :whole(revision.apply(guess)) }
+  (after_stops, otherwise) = (@effect(true), @effect(false))
+  :split(
+    if part == :others { after_stops } else { revision.apply(after_stops) },
+    if part == :stops { otherwise } else { revision.apply(otherwise) },
+  )
+}
+
+fn VowelGuess.parted(self, is_split: Bool) -> VowelGuess {
+  (after_stops, otherwise) = (@effect(true), @effect(false))
+  if is_split { return :split(after_stops, otherwise) }
+  :whole(if after_stops is none { otherwise } else { after_stops })
+}
+
+// No change is refused, and each leaves the other entries as they were.
+pub fn Theory.revise(edit self, change: Change) {
+  claim every row: Consonant? {
+    @shape(row) == match change {
+      :shape(consonant, tracing) if consonant == row => tracing.map(sign => sign.body())
+      else => (old self).shape(row)
+    }
+  }
+
+  claim every other: Vowel {
+    spec before = (old self).vowel(other)
+    match change {
+      :effect(vowel, part, revision) if vowel == other => is_revised(
+        before.effect(true),
+        @vowel(other).effect(true),
+        part != :others,
+        revision,
+      ) and is_revised(before.effect(false), @vowel(other).effect(false), part != :stops, revision)
+      :split(vowel, is_split) if vowel == other => (@vowel(other) is :split(_, _)) == is_split
+      else => @vowel(other) == before
+    }
+  }
+
+  claim every other: Vowel {
+    @vanishing.has(other) == match change {
+      :vanish(vowel, vanishes) if vowel == other => vanishes
+      else => old @vanishing.has(other)
+    }
+  }
+
+  claim @direction == if change is :direction(direction) { direction } else { old @direction }
+
+  match change {
+    :shape(consonant, tracing) => @shapes[row_of(consonant)] = tracing.map(sign => sign.body())
+    :effect(vowel, part, revision) => @vowels[Int(vowel)] = @vowel(vowel).revised(part, revision)
+    :split(vowel, is_split) => @vowels[Int(vowel)] = @vowel(vowel).parted(is_split)
+    :vanish(vowel, vanishes) =>
+      @vanishing = Vowel.all.filter(it => if it == vowel { vanishes } else { @vanishing.has(it) })
+    :direction(direction) => @direction = direction
+  }
+}
+
+// Choosing a turn keeps the mark, and choosing a mark keeps the turn.
+spec fn is_revised(before: Guess?, after: Guess?, is_meant: Bool, revision: Revision) -> Bool {
+  if not is_meant { return after == before }
+  match revision {
+    :turn(turn) => after is some(guess) and guess.turn == turn and guess.mark == before?.mark
+    :mark(mark) => after is some(guess) and guess.mark == mark and guess.turn == before?.turn
+    :forget => after is none
+  }
+}
