@@ -4,6 +4,14 @@ import ./sounds { Consonant, Sound, Syllable, Vowel, Word, letters, syllables }
 
 pub type Direction = left_to_right | right_to_left
 
+// Takes things in the order that they're spoken, and gives them from left to right.
+pub fn Direction.laid_out<T: Copy>(self, spoken: [T]) -> List<T> {
+  match self {
+    :left_to_right => spoken
+    :right_to_left => spoken.reversed()
+  }
+}
+
 pub type Script {
   chart: List<Sign>,
   pub readonly vanishing: List<Vowel>,
@@ -70,8 +78,12 @@ pub fn Script.written(self, word: [Sound]) -> Word {
     result == word[..word.size - 1]
   }
 
+  without_vanished(word, @vanishing)
+}
+
+pub fn without_vanished(word: [Sound], vanishing: [Vowel]) -> Word {
   match word {
-    [.., :consonant(_), :vowel(vowel)] if @vanishing.has(vowel) => word[..word.size - 1]
+    [.., :consonant(_), :vowel(vowel)] if vanishing.has(vowel) => word[..word.size - 1]
     else => word
   }
 }
@@ -88,7 +100,7 @@ pub fn Script.spell(self, word: [Sound]) -> List<Sign> {
   claim every sign in result { not sign.is_blank() }
   claim terminates
 
-  @laid_out(syllables(@written(word)).map(syllable => @sign(syllable)))
+  @direction.laid_out(syllables(@written(word)).map(syllable => @sign(syllable)))
 }
 
 // What each of those signs says. A vowel that vanished is in parentheses, as in "k(a)".
@@ -99,15 +111,7 @@ pub fn Script.glosses(self, word: [Sound]) -> List<Text> {
     spoken[spoken.size - 1].add("({letters(word[written.size..])})")
   }
 
-  @laid_out(spoken)
-}
-
-// Takes things in the order that they're spoken, and gives them from left to right.
-pub fn Script.laid_out<T: Copy>(self, spoken: [T]) -> List<T> {
-  match @direction {
-    :left_to_right => spoken
-    :right_to_left => spoken.reversed()
-  }
+  @direction.laid_out(spoken)
 }
 
 // Whether the script allows these signs to be read as this word.

@@ -1,8 +1,8 @@
 // What the player believes about a script. Nothing here knows how the ants really write.
 import ./habits { Mark, Pose }
-import ./script { Direction }
+import ./script { Direction, without_vanished }
 import ./signs { Sign }
-import ./sounds { Consonant, Syllable, Vowel }
+import ./sounds { Consonant, Sound, Syllable, Vowel, syllables }
 
 // What a vowel is thought to do: a turn, and then a mark.
 pub data Guess { turn: Pose? = none, mark: Mark? = none }
@@ -68,6 +68,17 @@ pub fn Theory.sign(self, syllable: Syllable) -> Sign? {
 }
 
 pub fn Theory.is_blank(self) -> Bool { cells.all(cell => @sign(cell) is none) }
+
+// A word's signs from left to right, with none for each that the theory can't make.
+pub fn Theory.spell(self, word: [Sound]) -> List<Sign?> {
+  spec spoken = syllables(without_vanished(word, @vanishing))
+  claim result.size == spoken.size == syllables(word).size
+  claim every at, syllable in spoken {
+    result[if @direction == :left_to_right { at } else { spoken.size - 1 - at }] == @sign(syllable)
+  }
+
+  @direction.laid_out(syllables(without_vanished(word, @vanishing)).map(it => @sign(it)))
+}
 
 // Each of these names one entry, so that it can be made on top of another tab's changes.
 pub type Change =

@@ -1,13 +1,7 @@
 import ./sounds { letters }
+import ./theorist { theory_after }
 
 const flag = Sign([:top_spoke, :upper_right_curve])
-
-fn after(changes: [Change]) -> Theory {
-  var theory = Theory {}
-  for change in changes { theory.revise(change) }
-
-  theory
-}
 
 fn filled(theory: Theory) -> Text {
   cells.filter(it => theory.sign(it) is not none).map(it => letters(it.sounds())).join(" ")
@@ -31,7 +25,7 @@ test "a cell is filled once its shape and its effect are known, until one is for
 }
 
 test "a shape loses its marks, and a vowel turns it and then marks it" {
-  theory = after([
+  theory = theory_after([
     :shape(:k, Mark.peak.apply(flag)),
     :effect(:o, :both, :mark(:hook)),
     :effect(:o, :both, :turn(:flipped)),
@@ -43,7 +37,7 @@ test "a shape loses its marks, and a vowel turns it and then marks it" {
 }
 
 test "a split vowel has one effect for p, t and k, and another for the rest" {
-  var theory = after(rows.map(row => Change.shape(row, flag)))
+  var theory = theory_after(rows.map(row => Change.shape(row, flag)))
   theory.revise(:effect(:u, :both, :turn(:clockwise)))
   theory.revise(:split(:u, true))
   expect filled(theory) == "p pu t tu k ku m mu n nu s su u"
@@ -56,7 +50,7 @@ test "a split vowel has one effect for p, t and k, and another for the rest" {
 }
 
 test "joining a vowel keeps the only effect that's known" {
-  theory = after([:split(:u, true), :effect(:u, :others, :mark(:peak)), :split(:u, false)])
+  theory = theory_after([:split(:u, true), :effect(:u, :others, :mark(:peak)), :split(:u, false)])
   expect theory.vowel(:u) == :whole(Guess { mark: :peak })
 }
 
@@ -74,5 +68,7 @@ test "changes to different entries can come in either order" (
   a: Change,
   b: Change,
 ) {
-  if entry_of(a) != entry_of(b) { expect after(start + [a, b]) == after(start + [b, a]) }
+  if entry_of(a) != entry_of(b) {
+    expect theory_after(start + [a, b]) == theory_after(start + [b, a])
+  }
 }

@@ -169,6 +169,20 @@ pub fn Visit.word_on_sand(self, requested: Word?) -> Word {
 
 pub fn Visit.has_heard(self, sound: Sound) -> Bool { @notebook.any(word => word.has(sound)) }
 
+// The words that the player has been shown both in signs and in letters.
+pub fn Visit.known_words(self) -> List<Word> {
+  claim result == @notebook + @paper[..@answers.size]
+
+  // None of them is, or looks like, a word that has yet to be answered.
+  claim every word in result {
+    every later in @answers.size..@paper.size {
+      @script.spell(word) != @script.spell(@paper[later])
+    }
+  }
+
+  @notebook + @paper[..@answers.size]
+}
+
 // What the brief asks of the examiner: a reading has to be spelled as the word on the paper is, and
 // a written word has to have its signs.
 spec fn deserves_mark(visit: Visit, question: Int) -> Bool {

@@ -1,0 +1,62 @@
+// What the tests of a theory share.
+import ./colony { Colony }
+import ./habits { Effect }
+import ./sounds { Vowel, parse }
+import ./theory { Change, Part, Theory, rows }
+
+pub const wood = Colony { species: :wood, number: 7 }
+
+pub fn theory_after(changes: [Change]) -> Theory {
+  var theory = Theory {}
+  for change in changes { theory.revise(change) }
+
+  theory
+}
+
+// The ticket's hasty theory of wood-7, which takes the signs of natuki as they lie.
+pub fn hasty_changes() -> List<Change> {
+  signs = wood.script().spell(parse("natuki"))
+  [
+    :shape(:n, signs[0]),
+    :shape(:t, signs[1]),
+    :shape(:k, signs[2]),
+    :effect(:a, :both, :turn(none)),
+    :effect(:u, :both, :mark(:cradle)),
+    :effect(:i, :both, :mark(:peak)),
+  ]
+}
+
+// Enters a colony's true rules, with no shape but those that a player can trace and turn.
+pub fn true_changes(colony: Colony) -> List<Change> {
+  (script, habits) = (colony.script(), colony.habits())
+  var changes: List<Change> = [:direction(script.direction)]
+  for row in rows {
+    traced = script.spell(parse(row?.name else "a"))[0]
+    turns = List.filled_by(4, quarters => traced.turned(quarters: quarters))
+    shape = script.sign(sounds.Syllable { consonant: row, vowel: none })
+    lying = (turns + turns.map(it => it.flipped())).first_where(it => it.body() == shape)
+    changes.push(:shape(row, lying))
+  }
+
+  for at, vowel in Vowel.all {
+    habit = habits.vowels[at]
+    if script.vanishing.has(vowel) { changes.push(:vanish(vowel, true)) }
+    if habit.after_stops == habit.otherwise {
+      changes.append(entering(vowel, :both, habit.otherwise))
+    } else {
+      changes.push(:split(vowel, true))
+      changes.append(entering(vowel, :stops, habit.after_stops))
+      changes.append(entering(vowel, :others, habit.otherwise))
+    }
+  }
+
+  changes
+}
+
+fn entering(vowel: Vowel, part: Part, effect: Effect) -> List<Change> {
+  match effect {
+    :pose(pose) => [:effect(vowel, part, :turn(pose))]
+    :mark(mark) => [:effect(vowel, part, :mark(mark))]
+    :both(pose, mark) => [:effect(vowel, part, :turn(pose)), :effect(vowel, part, :mark(mark))]
+  }
+}

@@ -1,0 +1,54 @@
+// Tests a theory against the words that the player knows.
+import ./signs { Sign }
+import ./sounds { Word }
+import ./theory { Theory }
+import ./visit { Visit }
+
+pub type Fit = fits | clashes | open
+
+// `clashing` has a place for each sign, from left to right. It holds the theory's sign where that
+// differs from the ants'.
+pub data Trial { word: Word, fit: Fit, clashing: List<Sign?> }
+
+fn try_word(theory: Theory, word: Word, signs: [Sign]) -> Trial {
+  spec guessed = theory.spell(word)
+  require signs.size == sounds.syllables(word).size
+  claim result.word == word and result.clashing.size == signs.size
+  claim (result.fit == :clashes)
+    == any at, sign in signs { guessed[at] is not none and guessed[at] != sign }
+  claim (result.fit == :fits) == every at, sign in signs { guessed[at] == sign }
+  claim every at, sign in signs {
+    result.clashing[at] == if guessed[at] == sign { none } else { guessed[at] }
+  }
+
+  mine = theory.spell(word)
+  clashing = List.filled_by(signs.size, at => if mine[at] == signs[at] { none } else { mine[at] })
+  fit: Fit = if clashing.any(sign => sign is not none) {
+    :clashes
+  } else if mine.any(sign => sign is none) {
+    :open
+  } else {
+    :fits
+  }
+
+  Trial { word, fit, clashing }
+}
+
+// In the notebook's order.
+pub fn try_theory(theory: Theory, visit: Visit) -> List<Trial> {
+  spec words = visit.notebook + visit.paper[..visit.answers.size]
+  claim result.size == words.size
+  claim every at, word in words {
+    result[at] == try_word(theory, word, visit.script.spell(word))
+  }
+
+  visit.known_words().map(word => try_word(theory, word, visit.script.spell(word)))
+}
+
+// Two visits may differ in their scripts and in the words to come. If their notebooks look the
+// same, no theory can tell them apart.
+pub proof fn trials_tell_nothing_new(theory: Theory, a: Visit, b: Visit) {
+  require a.known_words() == b.known_words()
+  require every word in a.known_words() { a.script.spell(word) == b.script.spell(word) }
+  claim try_theory(theory, a) == try_theory(theory, b)
+}
