@@ -77,6 +77,8 @@ pub fn Theory.spell(self, word: [Sound]) -> List<Sign?> {
     result[if @direction == :left_to_right { at } else { spoken.size - 1 - at }] == @sign(syllable)
   }
 
+  claim terminates
+
   @direction.laid_out(syllables(without_vanished(word, @vanishing)).map(it => @sign(it)))
 }
 
