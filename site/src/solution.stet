@@ -1,9 +1,10 @@
 // The whole script, laid open once the exam is over.
+import ./chart { Chart }
 import ./game
 import ./habits { Effect, VowelHabit }
 import ./ink { Inked }
 import ./script { Script }
-import ./sounds { Consonant, Syllable, Vowel }
+import ./sounds { Vowel }
 import ./wording { either }
 
 pub view Solution() {
@@ -17,37 +18,10 @@ pub view Solution() {
       }
       <li>{describe_words(game.visit.script)}</li>
     </ul>
-    <table class="chart">
-      <thead>
-        <tr>
-          <td></td>
-          <th scope="col"><small>"alone"</small></th>
-          for vowel in Vowel.all { <th scope="col">{vowel.name}</th> }
-        </tr>
-      </thead>
-      <tbody>
-        for consonant in Consonant.all { <ChartRow consonant={consonant}/> }
-        <ChartRow consonant={none}/>
-      </tbody>
-    </table>
+    <Chart class="chart">
+      view cell(syllable) { <Inked sign={game.visit.script.sign(syllable)}/> }
+    </Chart>
   </section>
-}
-
-view ChartRow(consonant: Consonant?) {
-  script = game.visit.script
-
-  <tr>
-    if consonant is some(it) {
-      <th scope="row">{it.name}</th>
-      <td><Inked sign={script.sign(Syllable { consonant, vowel: none })}/></td>
-    } else {
-      <th scope="row"><small>"alone"</small></th>
-      <td></td>
-    }
-    for vowel in Vowel.all {
-      <td><Inked sign={script.sign(Syllable { consonant, vowel })}/></td>
-    }
-  </tr>
 }
 
 fn describe_habit(habit: VowelHabit) -> Text {

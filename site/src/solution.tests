@@ -6,7 +6,7 @@ import ./colonies { reputation }
 import ./colony { Colony, Species }
 import ./player { finish, open_colony }
 import ./signs { Sign }
-import ./sounds { parse }
+import ./sounds { Consonant, Syllable, parse }
 import ./strokes { Stroke }
 import ./vector { Vector }
 
