@@ -7,6 +7,7 @@
   --font-size: 15px;
   --forest: #1f2a1b;
   --paper: #fcf6e6;
+  --guess: #6b35a8;
   --lift: 0 0.4rem 1.4rem rgb(0 0 0 / 0.35);
   background: var(--forest);
 }
@@ -45,11 +46,19 @@ i { font-family: var(--font-heading); font-size: 1.12em }
 .name { text-transform: capitalize }
 
 main { display: grid; grid-template-columns: minmax(0, 1fr) 23rem; gap: 1rem; align-items: start }
-.field, aside { display: grid; grid-template-columns: minmax(0, 1fr); gap: 1rem }
+.field, aside, .records { display: grid; grid-template-columns: minmax(0, 1fr); gap: 1rem }
 .field { container-type: inline-size }
 
 /* The ants stay in sight while a long notebook is scrolled. */
 .field { position: sticky; top: 0.75rem }
+
+/* A wide window has room for the theory beside the notebook, like the facing page. */
+@media (min-width: 76rem) {
+  .page:has(.theory) { max-width: 100rem }
+  main:has(.theory) { grid-template-columns: minmax(0, 1fr) 41rem; --tallest-sand: 78cqw }
+  aside:has(.theory) { grid-template: auto 1fr / 20rem 20rem; align-items: start }
+  .theory { grid-area: 1 / 2 / 3 }
+}
 
 @media (max-width: 58rem) {
   .field { position: static }
@@ -104,3 +113,7 @@ main { display: grid; grid-template-columns: minmax(0, 1fr) 23rem; gap: 1rem; al
   stroke-linecap: round;
   stroke-linejoin: round;
 }
+
+/* The player's own signs are dashed as well as violet, for someone who can't tell the color. */
+.guess { stroke-dasharray: 0.36 0.28 }
+.inked.guess { stroke: var(--guess); stroke-width: 0.17 }

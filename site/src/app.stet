@@ -12,12 +12,14 @@ import ./reading { Reading }
 import ./result { ExamResult }
 import ./solution { Solution }
 import ./sounds { letters }
+import ./theory_page { TheoryPage }
 import ./tracing { TracingPaper }
 import ./verdict { Verdict }
 import ./writing { Writing }
 
-// No handler can rewrite a visit, except by making a move. A change to a draft alters no move.
-claim never uses Storage.set except [game.play, game.redraft]
+// No handler can rewrite a visit, except by making a move. A change to a draft or a theory alters
+// no move.
+claim never uses Storage.set except [game.play, game.redraft, game.revise]
 
 view Page() {
   <div class="page light">
@@ -29,9 +31,12 @@ view Page() {
         <Desk/>
       </div>
       <aside>
-        <Corrections/>
-        if game.visit.stage() == :finished { <Solution/> }
-        <Notebook/>
+        <div class="records">
+          <Corrections/>
+          if game.visit.stage() == :finished { <Solution/> }
+          <Notebook/>
+        </div>
+        if game.visit.stage() != :finished { <TheoryPage/> }
         <TracingPaper/>
       </aside>
     </main>

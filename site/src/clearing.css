@@ -11,7 +11,7 @@
 .clearing :global(canvas) {
   display: block;
   width: 100%;
-  height: clamp(44cqw, 100svh - 20rem, 60cqw);
+  height: clamp(44cqw, 100svh - 20rem, var(--tallest-sand, 60cqw));
 }
 
 /* A finger on a draft can't scroll, so a draft never fills the window. It narrows too, or it would

@@ -49,7 +49,7 @@ test "a word of four signs is formed in full, on a wide screen and on a phone" {
   set_time_limit(120s)
   tab = open_colony("wood-7")
   dictate(tab, "pipoppi")
-  expect signs_on_sand(tab, 4) == [pi, po, p, pi]
+  expect signs_on_sand(tab, 4, units_wide: 12.1) == [pi, po, p, pi]
   tab.resize(340, 700, pixel_ratio: 2.0)
   expect signs_on_sand(tab, 4, units_wide: 12.1) == [pi, po, p, pi]
 

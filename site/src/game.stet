@@ -8,6 +8,7 @@ import ./journal { Journal }
 import ./mistyped
 import ./signs { Sign }
 import ./sounds { Word }
+import ./theory { Change }
 import ./visit { Move, Visit }
 
 live saved = storage.slot("journal", Journal {})
@@ -64,6 +65,13 @@ pub fn play(move: Move) {
 }
 
 pub fn request(word: Word) { @requested = word }
+
+pub live theory = @saved.value.theory_at(@colony)
+
+pub fn revise(change: Change) {
+  here = @colony
+  @saved.change(journal => journal.revise(here, change))
+}
 
 // The answer to the last question, while it's being assembled.
 pub live draft = @saved.value.draft_at(@colony)

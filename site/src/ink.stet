@@ -4,8 +4,15 @@ import ./signs { Sign }
 // This has room for the marks above and beneath a body.
 pub const frame = "-1.4 -2.4 2.8 4.8"
 
-pub view Inked(sign: Sign) {
-  <svg class="inked" viewBox={frame} role="img" aria-label={sign.description()}>
+// A guess has an ink of its own, so that it's never taken for the ants' word.
+pub view Inked(sign: Sign, is_guess: Bool = false) {
+  <svg
+    class="inked"
+    class.guess={is_guess}
+    viewBox={frame}
+    role="img"
+    aria-label={sign.description()}
+  >
     <path d={sign.path()}/>
   </svg>
 }

@@ -2,7 +2,7 @@ ol { margin: 0 -0.5rem; padding: 0; list-style: none }
 
 li {
   display: grid;
-  grid-template-columns: 1fr 11rem;
+  grid-template-columns: 1fr 9.6rem;
   align-items: center;
   margin: 0;
   padding: 0.1rem 0.5rem;

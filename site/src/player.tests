@@ -96,3 +96,33 @@ pub fn finish(tab: BrowserTab, readings: [Str]) {
   hand_in_spokes(tab)
   tab.click("See your result")
 }
+
+// Picks one of the ants' signs in the notebook, counting from the left.
+pub fn pick_sign(tab: BrowserTab, word: Str, position: Int) {
+  tab.click(in_row(word, css(".signs > .traceable:nth-child({position})")))
+}
+
+// Traces a sign on a new sheet, turns it clockwise, and makes it a shape of the theory.
+pub fn give(tab: BrowserTab, word: Str, position: Int, to: Str, quarters: Int = 0) {
+  if tab.count(css(".over")) > 0 { tab.click("New sheet") }
+  pick_sign(tab, word, position)
+  for _ in 0..quarters { tab.click(css(".tracing button", text: "Turn")) }
+
+  tab.click("Give the tracing to {to}")
+}
+
+// The sign in one cell of the player's chart.
+pub fn guessed(tab: BrowserTab, syllable: Str) -> Text {
+  tab.name_of(css(".guesses button[aria-label^='Your {syllable}:'] svg"))
+}
+
+// The syllables that the player's chart has signs for, row by row.
+pub fn charted_guesses(tab: BrowserTab) -> Text {
+  var found = List<Text>()
+  for line in tab.screen().split_text("[Your ").list()[1..] {
+    (syllable, some(_)) = line.cut(':') else continue
+    if syllable.size <= 2 { found.push(syllable) }
+  }
+
+  found.join(" ")
+}

@@ -13,5 +13,7 @@
 .guide { stroke: #e2e4dc; stroke-width: 0.05 }
 .under { stroke: #f2a03d; stroke-width: 0.3 }
 .over { stroke: #17559c; stroke-width: 0.13 }
+.under.guess { stroke: #cdb0ea; stroke-dasharray: 0.3 0.4 }
+.over.guess { stroke: var(--guess) }
 .tools { display: flex; flex-wrap: wrap; gap: 0.25rem }
-.tools button { padding-inline: 0.5rem }
+.tools button { padding-inline: 0.38rem }

@@ -4,14 +4,20 @@ import ./game
 import ./ink { Inked, frame }
 import ./signs { Sign, wheel }
 
+// A guess and a sign of the ants' are different picks even if they look alike. Otherwise picking a
+// sign of an exam word would light up its reading in the player's chart.
+data Pick { sign: Sign, is_guess: Bool }
+
 data Sheet {
   // The sign that was traced, and the tracing as it lies now.
-  source: Sign,
+  source: Pick,
   tracing: Sign,
-  beneath: Sign? = none,
+  beneath: Pick? = none,
 }
 
 var sheet: Sheet? = none
+
+pub live traced = @sheet?.tracing
 
 task start_clean {
   restart on game.colony
@@ -20,28 +26,36 @@ task start_clean {
 }
 
 // The first sign that's picked is traced, and each later one is slid beneath the tracing.
-fn pick(sign: Sign) {
+fn pick(picked: Pick) {
   if edit @sheet is some(sheet) {
-    sheet.beneath = sign
+    sheet.beneath = picked
   } else {
-    @sheet = Sheet { source: sign, tracing: sign }
+    @sheet = Sheet { source: picked, tracing: picked.sign }
   }
 }
 
 pub view TraceableWord(signs: [Sign]) {
   <div class="signs">
     for slot, sign in signs key slot {
-      <button
-        class="plain traceable"
-        class.traced={@sheet?.source == sign}
-        class.beneath={@sheet?.beneath == sign}
-        aria-label={sign.description()}
-        on.click={pick(sign)}
-      >
-        <Inked sign={sign}/>
-      </button>
+      <Traceable picked={Pick { sign, is_guess: false }} label={sign.description()}/>
     }
   </div>
+}
+
+pub view TraceableGuess(sign: Sign, name: Str) {
+  <Traceable picked={Pick { sign, is_guess: true }} label="{name}: {sign.description()}"/>
+}
+
+view Traceable(picked: Pick, label: Str) {
+  <button
+    class="plain traceable"
+    class.traced={@sheet?.source == picked}
+    class.beneath={@sheet?.beneath == picked}
+    aria-label={label}
+    on.click={pick(picked)}
+  >
+    <Inked sign={picked.sign} is_guess={picked.is_guess}/>
+  </button>
 }
 
 pub view TracingPaper() {
@@ -51,10 +65,19 @@ pub view TracingPaper() {
     aria-label="Tracing paper"
     tabindex="-1"
   >
-    <svg class="inked overlay" viewBox={frame} aria-hidden="true">
+    <svg
+      class="inked overlay"
+      viewBox={frame}
+      role="img"
+      aria-label="The tracing: {@traced?.description() else "none"}"
+    >
       <path class="guide" d={wheel.path()}/>
-      if @sheet?.beneath is some(beneath) { <path class="under" d={beneath.path()}/> }
-      if @sheet is some(sheet) { <path class="over" d={sheet.tracing.path()}/> }
+      if @sheet?.beneath is some(beneath) {
+        <path class="under" class.guess={beneath.is_guess} d={beneath.sign.path()}/>
+      }
+      if @sheet is some(sheet) {
+        <path class="over" class.guess={sheet.source.is_guess} d={sheet.tracing.path()}/>
+      }
     </svg>
     <div>
       <h2>"Tracing paper"</h2>
@@ -84,7 +107,7 @@ view Tools(current: Sheet) {
 
 fn remark(current: Sheet?) -> Str {
   Sheet { tracing, beneath, .. } = current else return "Pick any sign in your notebook to trace it."
-  other = beneath else return "Pick another sign to lay it over."
+  other = beneath?.sign else return "Pick another sign to lay it over."
   if tracing == other { return "They match exactly." }
   if tracing.body() == other.body() {
     "Only their marks differ."

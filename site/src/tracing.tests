@@ -1,11 +1,7 @@
-import test_tabs { BrowserTab, css, in_row }
-import ./player { dictate, open_colony }
+import test_tabs { css }
+import ./player { dictate, open_colony, pick_sign }
 
 with test_tabs
-
-fn pick_sign(tab: BrowserTab, word: Str, position: Int) {
-  tab.click(in_row(word, css(".traceable:nth-child({position})")))
-}
 
 test "turning a tracing shows what a vowel has done" {
   tab = open_colony("wood-7")

@@ -1,0 +1,62 @@
+import test_tabs { css }
+import ./player { charted_guesses, give, guessed, open_colony, pick_sign, sit_exam }
+
+with test_tabs
+
+// The bodies of the first and last signs of natuki, and the first turned a quarter clockwise.
+const na = "lower right curve, left roof, right roof, upper right wall"
+const k = "top spoke, lower left slant, lower right curve, upper right wall, left floor"
+const n = "lower left curve, upper right wall, lower right wall, right floor"
+
+test "a shape is copied as the tracing lies, without its marks, and can be made unknown" {
+  set_time_limit(120s)
+  tab = open_colony("wood-7")
+  expect tab.is_disabled("Give the tracing to k") and charted_guesses(tab) == ""
+  expect tab.texts(css(".guesses thead th")) == ["alone", "a", "i", "o", "u"]
+  expect tab.texts(css(".guesses tbody th")) == ["p", "t", "k", "m", "n", "s", "alone"]
+  give(tab, "na·tu·ki", 3, "k")
+  give(tab, "na·tu·ki", 1, "n", quarters: 1)
+  tab.click("Give the tracing to s")
+  tab.click("Give the tracing to the silent shape")
+  tab.reload()
+  expect charted_guesses(tab) == "k n s"
+  expect ["k", "n", "s"].map(it => guessed(tab, it)) == [k, n, n]
+  expect tab.name_of(css(".guesses tr:nth-child(3) td:nth-of-type(1) svg")) == k
+  expect tab.name_of(css(".shape:last-child .inked")) == n
+  tab.press_in("Make n unknown", "enter")
+  expect charted_guesses(tab) == "k s" and tab.is_focused("Make n unknown")
+}
+
+test "a guess can be traced, and keeps its own ink on the tracing paper" {
+  tab = open_colony("wood-7")
+  give(tab, "na·tu·ki", 1, "n")
+  expect tab.count(css(".guesses .guess")) == 1 and tab.count(css(".notebook .guess")) == 0
+  tab.click("Your n: {na}")
+  expect tab.is_visible("They match exactly.")
+  expect tab.count(css(".under.guess")) == 1 and tab.count(css(".over.guess")) == 0
+  tab.click("New sheet")
+  tab.click("Your n: {na}")
+  pick_sign(tab, "na·tu·ki", 3)
+  expect tab.count(css(".under.guess")) == 0 and tab.count(css(".over.guess")) == 1
+  tab.click("Turn")
+  expect tab.name_of(css(".overlay")) == "The tracing: {n}"
+}
+
+test "picking a sign of an unread word doesn't light up its twin in the chart, or the reverse" {
+  tab = open_colony("wood-7")
+  sit_exam(tab)
+  give(tab, "?", 1, "t")
+  pick_sign(tab, "?", 1)
+  expect tab.count(css(".notebook .traced.beneath")) == 1
+  expect tab.count(css(".theory .traced, .theory .beneath")) == 0
+  tab.click("New sheet")
+  tab.click(css(".guesses button"))
+  expect tab.count(css(".theory .traced")) == 1 and tab.count(css(".notebook .traced")) == 0
+}
+
+test "at 1280 by 800, the whole chart and the sand are in view together" {
+  tab = open_colony("wood-7")
+  [sand, chart] = tab.bounding_boxes(css("canvas, .guesses")) else panic("there's one of each")
+  expect not sand.overlaps(chart) and not tab.overflows_horizontally(css("html"))
+  for box in [sand, chart] { expect box.y >= 0.0 and box.y + box.height <= 800.0 }
+}
