@@ -1,12 +1,47 @@
 // The controls with which a theory is entered.
 import icons { Icon }
+import widgets/tabs
+import ./effects { Effects }
 import ./game
 import ./ink { Inked }
-import ./sounds { Consonant }
+import ./script { Direction }
+import ./sounds { Consonant, Vowel }
 import ./theory { rows }
 import ./tracing
 
-pub view Shapes() {
+type Topic = shapes | vowel(Vowel) | words
+
+const topics = [Topic.shapes] + Vowel.all.map(vowel => Topic.vowel(vowel)) + [Topic.words]
+
+pub view Entries() {
+  var topic = Topic.shapes
+
+  <tabs.Tabs
+    id="entries"
+    class="topics"
+    aria-label="Your entries"
+    items={topics}
+    selected={@topic}
+    on.select={@topic = value}
+  >
+    view label(it) {
+      match it {
+        :shapes => "Shapes"
+        :vowel(vowel) => { <span class="sr-only">"Vowel "</span><i>{vowel.name}</i> }
+        :words => "Words"
+      }
+    }
+  </tabs.Tabs>
+  <tabs.Panel id="entries" class="entries">
+    match @topic {
+      :shapes => <Shapes/>
+      :vowel(vowel) => <Effects key={vowel} vowel={vowel}/>
+      :words => <Words/>
+    }
+  </tabs.Panel>
+}
+
+view Shapes() {
   <p class="advice">
     if tracing.traced is none {
       "Pick a sign to trace it. Then give it to a sound here."
@@ -51,4 +86,35 @@ view Shape(consonant: Consonant?, id: HtmlName) {
       <Icon name={icons.eraser}/>
     </button>
   </div>
+}
+
+view Words() {
+  <fieldset>
+    <legend>"Last vowels that vanish after a consonant"</legend>
+    for vowel in Vowel.all {
+      <label>
+        <input
+          type="checkbox"
+          aria-label="A last {vowel.name} vanishes"
+          checked={game.theory.vanishing.has(vowel)}
+          on.change={game.revise(:vanish(vowel, checked))}
+        />
+        <i>{vowel.name}</i>
+      </label>
+    }
+  </fieldset>
+  <fieldset>
+    <legend>"Words run from"</legend>
+    for direction in Direction.all {
+      <label>
+        <input
+          type="radio"
+          name="direction"
+          checked={game.theory.direction == direction}
+          on.change={game.revise(:direction(direction))}
+        />
+        {direction.label()}
+      </label>
+    }
+  </fieldset>
 }

@@ -108,6 +108,7 @@ pub fn give(tab: BrowserTab, word: Str, position: Int, to: Str, quarters: Int = 
   pick_sign(tab, word, position)
   for _ in 0..quarters { tab.click(css(".tracing button", text: "Turn")) }
 
+  tab.click("Shapes")
   tab.click("Give the tracing to {to}")
 }
 
@@ -125,4 +126,16 @@ pub fn charted_guesses(tab: BrowserTab) -> Text {
   }
 
   found.join(" ")
+}
+
+// Picks turns, marks or "Unknown" for a vowel that isn't split.
+pub fn set_effect(tab: BrowserTab, vowel: Str, choices: [Str]) {
+  tab.click("Vowel {vowel}")
+  for choice in choices { tab.click(choice) }
+}
+
+// Ticks a vanishing vowel, or picks a direction.
+pub fn set_word_rule(tab: BrowserTab, label: Str) {
+  tab.click("Words")
+  tab.click(label)
 }

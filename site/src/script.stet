@@ -4,6 +4,8 @@ import ./sounds { Consonant, Sound, Syllable, Vowel, Word, letters, syllables }
 
 pub type Direction = left_to_right | right_to_left
 
+pub fn Direction.label(self) -> Text { @name.replace("_", " ") }
+
 // Takes things in the order that they're spoken, and gives them from left to right.
 pub fn Direction.laid_out<T: Copy>(self, spoken: [T]) -> List<T> {
   match self {

@@ -38,7 +38,7 @@ fn describe(effect: Effect) -> Text {
 }
 
 fn describe_words(script: Script) -> Text {
-  direction = "Words run from {script.direction.name.replace("_", " ")}."
+  direction = "Words run from {script.direction.label()}."
   if script.vanishing.is_empty() { return "{direction} No vowel vanishes." }
   vowels = either(script.vanishing.map(vowel => "“{vowel.name}”"))
   "{direction} A last {vowels} vanishes after a consonant."

@@ -1,4 +1,5 @@
-.theory { --sign-height: 2.9rem }
+.theory { --sign-height: 2.75rem }
+.guesses { margin: 0 }
 .guesses :global(button) { display: block; width: 100% }
 
 .unknown { display: grid; place-content: center; height: var(--sign-height) }

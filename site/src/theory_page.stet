@@ -1,6 +1,6 @@
 // The page on which the player keeps a theory of the script.
 import ./chart { Chart }
-import ./entries { Shapes }
+import ./entries { Entries }
 import ./game
 import ./sounds { letters }
 import ./tracing { TraceableGuess }
@@ -17,6 +17,6 @@ pub view TheoryPage() {
         }
       }
     </Chart>
-    <Shapes/>
+    <Entries/>
   </section>
 }
