@@ -60,6 +60,11 @@ main { display: grid; grid-template-columns: minmax(0, 1fr) 23rem; gap: 1rem; al
   .theory { grid-area: 1 / 2 / 3 }
 }
 
+/* If there's the height for it, the theory stays in sight as the ants do. */
+@media (min-width: 76rem) and (min-height: 48rem) {
+  .theory { position: sticky; top: 0.75rem }
+}
+
 @media (max-width: 58rem) {
   .field { position: static }
   .page { padding-inline: 0.6rem }
@@ -96,6 +101,9 @@ main { display: grid; grid-template-columns: minmax(0, 1fr) 23rem; gap: 1rem; al
 .paper > header > button { margin-left: auto }
 .signs { display: flex; gap: 0.3rem }
 .advice { color: var(--muted-foreground) }
+.fits { color: #2c6b24 }
+.clashes { color: #b3261e }
+.open { color: var(--muted-foreground) }
 
 @media (max-width: 34rem) {
   .masthead { column-gap: 0.4rem }

@@ -9,6 +9,7 @@ import ./mistyped
 import ./signs { Sign }
 import ./sounds { Word }
 import ./theory { Change }
+import ./trials { try_theory }
 import ./visit { Move, Visit }
 
 live saved = storage.slot("journal", Journal {})
@@ -67,6 +68,7 @@ pub fn play(move: Move) {
 pub fn request(word: Word) { @requested = word }
 
 pub live theory = @saved.value.theory_at(@colony)
+pub live trials = try_theory(@theory, @visit)
 
 pub fn revise(change: Change) {
   here = @colony

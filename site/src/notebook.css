@@ -15,3 +15,10 @@ li.current { background: #f5e6bf }
 
 .word { font: italic 1.15rem var(--font-heading); color: inherit; opacity: 1 }
 .mark { margin-right: 0.4rem; font-weight: 700 }
+
+.fit { font-size: 0.85rem; font-weight: 600 }
+.yours { color: var(--guess); font: italic 0.95rem var(--font-heading) }
+
+/* Each place is as wide as one of the ants' signs, so that a guess lies beneath its own. */
+.clashing { display: flex; gap: 0.3rem }
+.clashing > div { display: flex; width: calc(3.7rem * 2.8 / 4.8) }

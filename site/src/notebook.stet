@@ -2,7 +2,8 @@
 import ./colonies { reputation }
 import ./game
 import ./sounds { Word, dotted }
-import ./tracing { TraceableWord }
+import ./tracing { TraceableGuess, TraceableWord }
+import ./trials { Trial }
 
 pub view Notebook() {
   stage = game.visit.stage()
@@ -28,6 +29,8 @@ pub view Notebook() {
 }
 
 view Entry(word: Word, mark: Bool? = none) {
+  trial = if game.theory.is_blank() { none } else { game.trials.first_where(it => it.word == word) }
+
   <li class.current={word == game.word_on_sand}>
     <div>
       match mark {
@@ -38,9 +41,25 @@ view Entry(word: Word, mark: Bool? = none) {
       <button class="plain word" disabled={game.is_in_exam} on.click={game.request(word)}>
         {dotted(word)}
       </button>
+      if trial is some(it) { <p class="fit {it.fit.name}">{it.fit.name}</p> }
     </div>
     <TraceableWord signs={game.visit.script.spell(word)}/>
+    if trial is some(it) and it.fit == :clashes { <Clashes trial={it}/> }
   </li>
+}
+
+// The player's sign beneath each one that it clashes with.
+view Clashes(trial: Trial) {
+  <small class="yours" aria-hidden="true">"You’d write"</small>
+  <div class="clashing">
+    for at, mine in trial.clashing key at {
+      <div>
+        if mine is some(sign) {
+          <TraceableGuess sign={sign} name="Your sign {at + 1} from the left"/>
+        }
+      </div>
+    }
+  </div>
 }
 
 view Unread(word: Word) {

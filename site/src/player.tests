@@ -139,3 +139,24 @@ pub fn set_word_rule(tab: BrowserTab, label: Str) {
   tab.click("Words")
   tab.click(label)
 }
+
+pub fn enter_hasty_theory(tab: BrowserTab) {
+  for at, consonant in ["n", "t", "k"] { give(tab, "na·tu·ki", at + 1, consonant) }
+
+  set_effect(tab, "a", ["no turn"])
+  set_effect(tab, "u", ["hangs a ring in a bowl beneath"])
+  set_effect(tab, "i", ["sets a peak above"])
+}
+
+// What the notebook says of a word, with the places from the left at which it shows a guess.
+pub fn fit_of(tab: BrowserTab, word: Str) -> Text {
+  var found = tab.texts(in_row(word, css(".fit")))
+  for place in 1..=4 {
+    guesses = tab.count(in_row(word, css(".clashing > :nth-child({place}) .guess")))
+    if guesses > 0 { found.push("{place}") }
+  }
+
+  found.join(" ")
+}
+
+pub fn counts(tab: BrowserTab) -> Text { tab.texts(css(".counts span")).join(", ") }

@@ -4,10 +4,11 @@ import ./entries { Entries }
 import ./game
 import ./sounds { letters }
 import ./tracing { TraceableGuess }
+import ./trials { Fit }
 
 pub view TheoryPage() {
   <section class="paper theory" aria-label="Your theory" tabindex="-1">
-    <header><h2>"Your theory"</h2></header>
+    <header><h2>"Your theory"</h2><Counts/></header>
     <Chart class="guesses" aria-label="Your chart">
       view cell(syllable) {
         if game.theory.sign(syllable) is some(sign) {
@@ -19,4 +20,21 @@ pub view TheoryPage() {
     </Chart>
     <Entries/>
   </section>
+}
+
+view Counts() {
+  <p class="counts" role="status">
+    for fit in Fit.all {
+      count = game.trials.count(trial => trial.fit == fit)
+      <span class={fit.name}>"{count} {verb(fit, count == 1)} "</span>
+    }
+  </p>
+}
+
+table verb(fit: Fit, is_one: Bool) -> Str {
+  :fits    | true  => "fits"
+  :fits    | false => "fit"
+  :clashes | true  => "clashes"
+  :clashes | false => "clash"
+  :open    | _     => "open"
 }

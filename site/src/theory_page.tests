@@ -1,4 +1,4 @@
-import test_tabs { css }
+import test_tabs { css, in_row }
 import ./player { charted_guesses, give, guessed, open_colony, pick_sign, sit_exam }
 
 with test_tabs
@@ -59,4 +59,28 @@ test "at 1280 by 800, the whole chart and the sand are in view together" {
   [sand, chart] = tab.bounding_boxes(css("canvas, .guesses")) else panic("there's one of each")
   expect not sand.overlaps(chart) and not tab.overflows_horizontally(css("html"))
   for box in [sand, chart] { expect box.y >= 0.0 and box.y + box.height <= 800.0 }
+}
+
+test "the counts are in view while any entry is changed, whatever the window's shape" {
+  set_time_limit(180s)
+  (width, height) = each((1280, 800), (1280, 560), (1000, 600), (340, 560), (740, 340))
+  tab = open_colony("wood-7")
+  tab.resize(width, height)
+  give(tab, "na·tu·ki", 3, "k")
+  for label in [
+    "Make k unknown",
+    "Vowel u",
+    "Split u into two effects",
+    in_row("For m, n, s and silent", "no mark"),
+    in_row("For p, t and k", "no turn"),
+    "Words",
+    "right to left",
+    "A last o vanishes",
+  ] {
+    tab.click(label)
+    box = tab.bounding_box(css(".counts"))
+    expect box.y >= 0.0 and box.y + box.height <= F64(height)
+    expect not box.overlaps(tab.bounding_box(label))
+    expect not box.overlaps(tab.bounding_box(css(".tracing")))
+  }
 }

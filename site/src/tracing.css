@@ -7,7 +7,7 @@
 .tracing > div { display: grid; align-content: center; gap: 0.3rem }
 
 /* A long notebook would push the paper out of sight just when it's wanted. */
-.in-use { position: sticky; bottom: 0.5rem }
+.in-use { position: sticky; bottom: 0.5rem; z-index: 1 }
 
 .overlay { --sign-height: 6.6rem; padding: 0.2rem; border-radius: 0.4rem; background: white }
 .guide { stroke: #e2e4dc; stroke-width: 0.05 }
