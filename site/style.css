@@ -62,7 +62,7 @@ main { display: grid; grid-template-columns: minmax(0, 1fr) 23rem; gap: 1rem; al
 
 /* If there's the height for it, the theory stays in sight as the ants do. */
 @media (min-width: 76rem) and (min-height: 48rem) {
-  .theory { position: sticky; top: 0.75rem }
+  .theory:not(:has(.report)) { position: sticky; top: 0.75rem }
 }
 
 @media (max-width: 58rem) {

@@ -36,7 +36,7 @@ view Page() {
           if game.visit.stage() == :finished { <Solution/> }
           <Notebook/>
         </div>
-        if game.visit.stage() != :finished { <TheoryPage/> }
+        if game.shows_theory { <TheoryPage/> }
         <TracingPaper/>
       </aside>
     </main>

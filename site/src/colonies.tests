@@ -1,5 +1,7 @@
-import test_tabs { BrowserTab, css, open_tab }
-import ./player { answer, assemble, dictate, finish, noted, open_colony, read_all, sit_exam }
+import test_tabs { css, open_tab }
+import ./player {
+  answer, assemble, dictate, finish, miss_moves, noted, open_colony, read_all, sit_exam,
+}
 
 with test_tabs
 
@@ -31,15 +33,6 @@ test "a second tab can't be used to dictate during the exam" {
   expect first.texts(css(".dictated .word")) == ["na·tu·ki", "pa", "mi"]
   sit_exam(first)
   expect second.is_visible("Answer") and not second.is_visible("Dictate")
-}
-
-// Leaves the tab as if another one had made these moves while it was frozen, or in Back's cache.
-fn miss_moves(tab: BrowserTab, make_moves: fn()) {
-  before = tab.stored(:local, "journal")
-  make_moves()
-  after = tab.stored(:local, "journal")
-  tab.store(:local, "journal", before)
-  tab.store(:local, "journal", after, is_heard: false)
 }
 
 test "an answer in a tab that has fallen behind isn't marked against a later word" {

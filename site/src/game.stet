@@ -2,6 +2,7 @@
 import router
 import storage
 import widgets/toasts
+import ./assessment { assess }
 import ./colony { Colony, Species, colonies_per_species }
 import ./drafting { Spot }
 import ./journal { Journal }
@@ -69,6 +70,10 @@ pub fn request(word: Word) { @requested = word }
 
 pub live theory = @saved.value.theory_at(@colony)
 pub live trials = try_theory(@theory, @visit)
+pub live assessment = assess(@theory, @visit)
+
+// The result says nothing of a theory whose chart is blank.
+pub live shows_theory = @visit.stage() != :finished or @assessment is not none
 
 pub fn revise(change: Change) {
   here = @colony

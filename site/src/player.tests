@@ -160,3 +160,12 @@ pub fn fit_of(tab: BrowserTab, word: Str) -> Text {
 }
 
 pub fn counts(tab: BrowserTab) -> Text { tab.texts(css(".counts span")).join(", ") }
+
+// Leaves the tab as if another one had made these moves while it was frozen, or in Back's cache.
+pub fn miss_moves(tab: BrowserTab, make_moves: fn()) {
+  before = tab.stored(:local, "journal")
+  make_moves()
+  after = tab.stored(:local, "journal")
+  tab.store(:local, "journal", before)
+  tab.store(:local, "journal", after, is_heard: false)
+}

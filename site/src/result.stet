@@ -2,6 +2,7 @@
 import ./colony { Species }
 import ./exam { paper_size }
 import ./game
+import ./report { tally }
 import ./word_form { WordForm }
 
 table standing(score: Int) -> Str {
@@ -24,6 +25,7 @@ pub view ExamResult() {
     <h2 class="score">"{score} of {paper_size}. {standing(score)}"</h2>
     <button class="primary" on.click={game.explore(next)}>"Next colony: {next.title}"</button>
   </header>
+  if game.assessment is some(it) { <p>"The cells of your theory: {tally(it)}."</p> }
   <p class="advice">"School is out, and the ants will spell as many words as you like."</p>
   <WordForm label="Your word" verb="Dictate" on.word={game.request(value)}/>
 }

@@ -2,6 +2,7 @@
 import ./chart { Chart }
 import ./entries { Entries }
 import ./game
+import ./report { Report }
 import ./sounds { letters }
 import ./tracing { TraceableGuess }
 import ./trials { Fit }
@@ -18,7 +19,7 @@ pub view TheoryPage() {
         }
       }
     </Chart>
-    <Entries/>
+    if game.assessment is some(it) { <Report assessment={it}/> } else { <Entries/> }
   </section>
 }
 
