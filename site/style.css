@@ -8,6 +8,7 @@
   --forest: #1f2a1b;
   --paper: #fcf6e6;
   --guess: #6b35a8;
+  --bar-height: 0rem;
   --lift: 0 0.4rem 1.4rem rgb(0 0 0 / 0.35);
   background: var(--forest);
 }
@@ -47,7 +48,7 @@ i { font-family: var(--font-heading); font-size: 1.12em }
 
 main { display: grid; grid-template-columns: minmax(0, 1fr) 23rem; gap: 1rem; align-items: start }
 .field, aside, .records { display: grid; grid-template-columns: minmax(0, 1fr); gap: 1rem }
-.field { container-type: inline-size }
+.field { container-type: inline-size; outline: none }
 
 /* The ants stay in sight while a long notebook is scrolled. */
 .field { position: sticky; top: 0.75rem }
@@ -69,7 +70,13 @@ main { display: grid; grid-template-columns: minmax(0, 1fr) 23rem; gap: 1rem; al
   .field { position: static }
   .page { padding-inline: 0.6rem }
   main { grid-template-columns: minmax(0, 1fr) }
+  :root { --bar-height: 2.6rem; scroll-padding-bottom: 3.2rem }
+  .toasts { --toasts-inset: auto 0.6rem 3.4rem auto }
+  #field, #notebook, #theory { scroll-margin-top: 0.4rem }
 }
+
+/* What has the focus isn't left under the tracing paper. */
+aside:has(.in-use) > :not(.in-use) :is(button, input) { scroll-margin-bottom: 9rem }
 
 /* A notice lies over paper of its own color, and may quote a code that has no spaces. */
 .toast { border: 2px solid var(--primary); box-shadow: var(--lift) }

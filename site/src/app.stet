@@ -1,6 +1,7 @@
 // A game in which ants spell dictated words in a script of their own, and then set an exam on it.
 import widgets/dialog
 import widgets/toasts
+import ./bookmarks { Bookmarks }
 import ./clearing { Clearing }
 import ./colonies { Colonies }
 import ./corrections { Corrections }
@@ -26,7 +27,7 @@ view Page() {
     <Masthead/>
     // The key starts everything afresh at each colony.
     <main key={game.colony.code()}>
-      <div class="field">
+      <div class="field" id="field" role="group" aria-label="The ants and the desk" tabindex="-1">
         <Clearing/>
         <Desk/>
       </div>
@@ -36,10 +37,11 @@ view Page() {
           if game.visit.stage() == :finished { <Solution/> }
           <Notebook/>
         </div>
-        if game.shows_theory { <TheoryPage/> }
         <TracingPaper/>
+        if game.shows_theory { <TheoryPage/> }
       </aside>
     </main>
+    <Bookmarks/>
     <dialog.ConfirmDialog/>
     // A screen reader may pass over a polite region that's filled as the page loads.
     <toasts.ToastList role="alert"/>

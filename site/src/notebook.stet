@@ -8,7 +8,7 @@ import ./trials { Trial }
 pub view Notebook() {
   stage = game.visit.stage()
 
-  <section class="paper notebook" aria-label="Notebook">
+  <section class="paper notebook" id="notebook" aria-label="Notebook" tabindex="-1">
     <h2>"Notebook"</h2>
     <p class="advice">"Each sign is a syllable. {reputation(game.colony.species)}"</p>
     <ol class="dictated">

@@ -8,7 +8,7 @@ import ./tracing { TraceableGuess }
 import ./trials { Fit }
 
 pub view TheoryPage() {
-  <section class="paper theory" aria-label="Your theory" tabindex="-1">
+  <section class="paper theory" id="theory" aria-label="Your theory" tabindex="-1">
     <header><h2>"Your theory"</h2><Counts/></header>
     <Chart class="guesses" aria-label="Your chart">
       view cell(syllable) {

@@ -1,5 +1,5 @@
-import test_tabs { css, in_row }
-import ./player { charted_guesses, give, guessed, open_colony, pick_sign, sit_exam }
+import test_tabs { css, in_row, wait }
+import ./player { charted_guesses, finish, give, guessed, open_colony, pick_sign, sit_exam }
 
 with test_tabs
 
@@ -83,4 +83,13 @@ test "the counts are in view while any entry is changed, whatever the window's s
     expect not box.overlaps(tab.bounding_box(label))
     expect not box.overlaps(tab.bounding_box(css(".tracing")))
   }
+}
+
+test "the result leaves the chart in view, even with a sign on the tracing paper" {
+  set_time_limit(120s)
+  tab = open_colony("wood-7")
+  give(tab, "na·tu·ki", 3, "k")
+  finish(tab, ["a", "a", "a"])
+  wait(1s)
+  expect tab.bounding_box(css(".guesses")).y >= 0.0
 }

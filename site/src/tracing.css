@@ -6,8 +6,10 @@
 .tracing { grid-template-columns: auto 1fr; gap: 0.9rem; padding-block: 0.7rem; background: #f1f3ec }
 .tracing > div { display: grid; align-content: center; gap: 0.3rem }
 
-/* A long notebook would push the paper out of sight just when it's wanted. */
-.in-use { position: sticky; bottom: 0.5rem; z-index: 1 }
+/* A long notebook would push the paper out of sight just when it's wanted. It comes last, so that
+   it sticks over the theory too. */
+.tracing { order: 1 }
+.in-use { position: sticky; bottom: calc(var(--bar-height) + 0.5rem); z-index: 1 }
 
 .overlay { --sign-height: 6.6rem; padding: 0.2rem; border-radius: 0.4rem; background: white }
 .guide { stroke: #e2e4dc; stroke-width: 0.05 }
@@ -17,3 +19,10 @@
 .over.guess { stroke: var(--guess) }
 .tools { display: flex; flex-wrap: wrap; gap: 0.25rem }
 .tools button { padding-inline: 0.38rem }
+
+/* A phone that's held sideways has little room left over the paper and the bar. */
+@media (max-height: 26rem) {
+  .in-use { padding-block: 0.3rem }
+  .in-use h2 { display: none }
+  .in-use .overlay { --sign-height: 4.6rem }
+}
