@@ -116,4 +116,5 @@ test "a visit that was saved by the first version keeps its words and its marks"
     == ["na·tu·ki", "mi", "to·su", "pu·mo·ka", "si·ma·no", "nu·pa"]
   expect tab.texts(css(".mark")) == ["✓", "✗", "✓", "✓"]
   expect tab.texts(css(".corrections p")) == ["Word 2 was “pumoka”", "You read “a”"]
+  expect tab.count(css(".theory, .fit")) == 0
 }

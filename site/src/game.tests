@@ -1,0 +1,93 @@
+// How a theory is kept, and what it may tell the player.
+import json
+import test_tabs { BrowserTab, css, open_blank_tab }
+import ./journal { Record }
+import ./player {
+  answer, charted_guesses, counts, give, guessed, miss_moves, open_colony, set_effect,
+  set_word_rule, sit_exam,
+}
+import ./theorist { theory_after, true_changes }
+
+with test_tabs
+
+fn expect_three_entries(tab: BrowserTab) {
+  expect charted_guesses(tab) == "k ki"
+  expect guessed(tab, "ki") == "{guessed(tab, "k")}, left accent, right accent"
+  tab.click("Words")
+  expect tab.is_checked("A last o vanishes") and not tab.is_checked("A last a vanishes")
+}
+
+test "a theory is saved with its own visit, and two tabs keep each other's entries" {
+  set_time_limit(120s)
+  first = open_colony("wood-7")
+  give(first, "na·tu·ki", 3, "k")
+  first.visit("/?colony=weaver-2")
+  expect charted_guesses(first) == ""
+  first.click("Other colonies")
+  expect first.texts(css(".past")) == ["Wood ants of natuki 6 words left"]
+  first.visit("/")
+  expect first.address() == "/?colony=wood-7"
+
+  second = open_colony("wood-7")
+  set_word_rule(second, "A last o vanishes")
+  set_effect(first, "i", ["no turn", "sets a peak above"])
+  for tab in [first, second] {
+    expect_three_entries(tab)
+    tab.reload()
+    expect_three_entries(tab)
+  }
+}
+
+test "a tab that has fallen behind adds to the theory, and keeps the entries and moves it missed" {
+  set_time_limit(120s)
+  tab = open_colony("wood-7")
+  miss_moves(tab, () => {
+    give(tab, "na·tu·ki", 3, "k")
+    set_word_rule(tab, "A last o vanishes")
+    sit_exam(tab)
+  })
+
+  expect charted_guesses(tab) == ""
+  set_effect(tab, "i", ["sets a peak above"])
+  expect_three_entries(tab)
+  expect tab.is_visible("Word 1 of 4")
+}
+
+test "a theory can be kept for a while when nothing can be saved" {
+  set_time_limit(120s)
+  tab = open_colony("wood-7")
+  tab.set_storage_full(true)
+  give(tab, "na·tu·ki", 3, "k")
+  set_word_rule(tab, "A last o vanishes")
+  set_effect(tab, "i", ["sets a peak above"])
+  expect_three_entries(tab)
+}
+
+// All that the theory shows, in its panel and in the notebook.
+fn told(tab: BrowserTab) -> List<Text> {
+  panel = tab.screen().cut_text("Your theory").1 else panic("the panel has a heading")
+  [panel, "{tab.count(css(".guess"))} signs"] + tab.texts(css(".fit"))
+}
+
+test "neither a true theory nor a false one says anything new when a question is put" {
+  set_time_limit(240s)
+  (number, last_counts) = each((2, "4 fit, 0 clash, 0 open"), (3, "0 fit, 4 clash, 0 open"))
+  kept = theory_after(true_changes(Colony { species: :weaver, number }))
+  record = Record { colony: Colony { species: :weaver, number: 2 }, moves: [], theory: kept }
+  tab = open_blank_tab()
+  tab.set_frame_rate(10)
+  tab.store(:local, "journal", json.encode(Journal { records: [record] }))
+  tab.visit("/")
+  var before = told(tab)
+  sit_exam(tab)
+  for _ in 0..3 {
+    expect told(tab) == before and tab.value("Your reading") == ""
+    answer(tab, "a")
+    expect told(tab) != before
+    before = told(tab)
+    tab.click("Next word")
+  }
+
+  expect told(tab) == before and counts(tab) == last_counts
+  expect tab.name_of(css("canvas")) == "Ants forming signs: no strokes; no strokes"
+}
