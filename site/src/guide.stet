@@ -31,6 +31,14 @@ pub view Guide(on.close) {
       </li>
       <li><b>"Compare"</b>" the signs in your notebook, and turn them on the tracing paper."</li>
       <li>
+        <b>"Keep a theory."</b>
+        " Under “Your theory”, give a tracing to a consonant, and choose what each vowel does. Your "
+        "signs are dashed and violet. A word " <i>"fits"</i>
+        " if your theory makes all of its signs, " <i>"clashes"</i>
+        " if it makes one differently, and is otherwise " <i>"open"</i>
+        ". You may change it during the exam. It’s marked with your result, and costs you nothing."
+      </li>
+      <li>
         <b>"Sit the exam."</b>
         " Read three new words, and assemble a fourth from strokes. You keep your notebook, and three right is a pass."
       </li>
