@@ -13,7 +13,13 @@ pub view Inked(sign: Sign, is_guess: Bool = false) {
     role="img"
     aria-label={sign.description()}
   >
-    <path d={sign.path()}/>
+    if is_guess {
+      <path d={sign.body().path()}/>
+      // A mark is too small to be dashed and still be told from the others.
+      <path stroke-dasharray="none" d={Sign(sign.strokes().filter(it => it.is_mark())).path()}/>
+    } else {
+      <path d={sign.path()}/>
+    }
   </svg>
 }
 

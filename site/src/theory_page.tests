@@ -1,5 +1,7 @@
 import test_tabs { css, in_row, wait }
-import ./player { charted_guesses, finish, give, guessed, open_colony, pick_sign, sit_exam }
+import ./player {
+  charted_guesses, finish, give, guessed, open_colony, pick_sign, set_effect, sit_exam,
+}
 
 with test_tabs
 
@@ -92,4 +94,14 @@ test "the result leaves the chart in view, even with a sign on the tracing paper
   finish(tab, ["a", "a", "a"])
   wait(1s)
   expect tab.bounding_box(css(".guesses")).y >= 0.0
+}
+
+test "a guess is drawn with the same strokes as the ants' sign, marks and all" {
+  tab = open_colony("wood-7")
+  give(tab, "na·tu·ki", 3, "k")
+  set_effect(tab, "i", ["sets a peak above"])
+  parts = [1, 2].filter_map(
+    at => tab.attribute(css(".guesses td:nth-of-type(3) path:nth-of-type({at})"), "d")
+  )
+  expect tab.attribute(css(".notebook .traceable:nth-child(3) path"), "d") == parts.join("")
 }

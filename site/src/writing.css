@@ -8,8 +8,11 @@
 .tray button[aria-pressed="true"] { background: #f7d98f; box-shadow: inset 0 0 0 2px var(--primary) }
 .guide { stroke: #c9b991; stroke-width: 0.07 }
 
-@media (max-width: 34rem) {
+@container (max-width: 44rem) {
   .tools b { width: 100% }
+}
+
+@media (max-width: 34rem) {
   .tools button { flex: 1; padding-inline: 0 }
   .tools :global(svg) { display: none }
 }
