@@ -56,3 +56,10 @@ test "clicking about at random breaks nothing" {
   set_time_limit(120s)
   open_colony("weaver-3").run_random_steps(60)
 }
+
+test "on a phone, the guide opens at its beginning" {
+  tab = open_colony("garden-1")
+  tab.resize(340, 600)
+  tab.click("How to play")
+  expect tab.bounding_box(css(".guide h2")).y >= tab.bounding_box(css("dialog")).y
+}

@@ -1,4 +1,5 @@
 .guide { width: 36rem }
+h2 { outline: none }
 
 .samples {
   --sign-height: 4.4rem;

@@ -12,7 +12,8 @@ const ki = Effect.mark(:ring).apply(k)
 
 pub view Guide(on.close) {
   <dialog.Dialog aria-label="How to play" class="guide" on.close={on.close()}>
-    <h2>"How to play"</h2>
+    // Otherwise the focus would go to the last button, and scroll a phone past the beginning.
+    <h2 tabindex="-1" autofocus>"How to play"</h2>
     <p>
       "Ants write one sign for each syllable. Every consonant has a shape, and the vowel after it does "
       "something to that shape. One colony might write like this."
@@ -32,8 +33,8 @@ pub view Guide(on.close) {
       <li><b>"Compare"</b>" the signs in your notebook, and turn them on the tracing paper."</li>
       <li>
         <b>"Keep a theory."</b>
-        " Under “Your theory”, give a tracing to a consonant, and choose what each vowel does. Your "
-        "signs are dashed and violet. A word " <i>"fits"</i>
+        " Under “Your theory”, give a tracing to a consonant, choose what each vowel does, and say "
+        "which last vowels vanish and which way words run. Your signs are dashed and violet. A word " <i>"fits"</i>
         " if your theory makes all of its signs, " <i>"clashes"</i>
         " if it makes one differently, and is otherwise " <i>"open"</i>
         ". You may change it during the exam. It’s marked with your result, and costs you nothing."

@@ -1,6 +1,7 @@
 import test_tabs { css, in_row, wait }
 import ./player {
-  charted_guesses, finish, give, guessed, open_colony, pick_sign, set_effect, sit_exam,
+  charted_guesses, counts, dictate, finish, give, guessed, open_colony, pick_sign, set_effect,
+  sit_exam,
 }
 
 with test_tabs
@@ -104,4 +105,19 @@ test "a guess is drawn with the same strokes as the ants' sign, marks and all" {
     at => tab.attribute(css(".guesses td:nth-of-type(3) path:nth-of-type({at})"), "d")
   )
   expect tab.attribute(css(".notebook .traceable:nth-child(3) path"), "d") == parts.join("")
+}
+
+test "on a phone, a choice stays under the finger while the notebook above it grows" {
+  set_time_limit(120s)
+  tab = open_colony("wood-7")
+  tab.resize(340, 700)
+  for word in ["ki", "kiki", "kikiki"] { dictate(tab, word) }
+
+  give(tab, "na·tu·ki", 3, "k")
+  set_effect(tab, "i", ["sets a peak above"])
+  before = tab.bounding_box("sets a ring above").y
+  tab.click("sets a ring above")
+  wait(1s)
+  expect counts(tab) == "0 fit, 4 clash, 0 open"
+  expect (tab.bounding_box("sets a ring above").y - before).abs() < 2.0
 }
