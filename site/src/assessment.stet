@@ -28,6 +28,11 @@ pub fn assess(theory: Theory, visit: Visit) -> Assessment? {
       and it.right + it.wrong.size + it.blank == 34
   }
 
+  // Nobody whose chart is the ants' is told that a cell is wrong or blank.
+  claim if result is some(it) and cells.all(cell => theory.sign(cell) == script.sign(cell)) {
+    it.right == 34
+  }
+
   // Each wrong cell is listed once, with its two signs, which really differ.
   claim if result is some(it) {
     it.wrong.map(wrong => wrong.syllable)
@@ -50,7 +55,10 @@ pub fn assess(theory: Theory, visit: Visit) -> Assessment? {
 
   if visit.stage() != :finished or theory.is_blank() { return none }
   var right = 0, blank = 0, wrong = List<WrongCell>()
-  for syllable in cells {
+  for at, syllable in cells {
+    invariant wrong.map(it => it.syllable)
+      == cells[..at].filter(cell => theory.sign(cell) is some(guess) and guess != script.sign(cell))
+
     truth = visit.script.sign(syllable)
     match theory.sign(syllable) {
       none => blank += 1

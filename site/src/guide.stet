@@ -34,7 +34,8 @@ pub view Guide(on.close) {
       <li>
         <b>"Keep a theory."</b>
         " Under “Your theory”, give a tracing to a consonant, choose what each vowel does, and say "
-        "which last vowels vanish and which way words run. Your signs are dashed and violet. A word " <i>"fits"</i>
+        "which last vowels vanish and which way words run. Your signs are dashed and violet. A word "
+        <i>"fits"</i>
         " if your theory makes all of its signs, " <i>"clashes"</i>
         " if it makes one differently, and is otherwise " <i>"open"</i>
         ". You may change it during the exam. It’s marked with your result, and costs you nothing."

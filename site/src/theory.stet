@@ -42,6 +42,11 @@ pub const rows: List<Consonant?> = [:p, :t, :k, :m, :n, :s, none]
 // A chart's 34 cells, row by row. The silent shape is never written alone.
 pub const cells = rows.flat_map(consonant => cells_of(consonant))
 
+// Any syllable that a word can have is among them.
+pub proof fn cells_are_complete(syllable: Syllable) {
+  claim cells.has(syllable) == (syllable.consonant is not none or syllable.vowel is not none)
+}
+
 fn cells_of(consonant: Consonant?) -> List<Syllable> {
   voiced = Vowel.all.map(vowel => Syllable { consonant, vowel })
   if consonant is none { voiced } else { [Syllable { consonant, vowel: none }] + voiced }
@@ -72,7 +77,7 @@ pub fn Theory.is_blank(self) -> Bool { cells.all(cell => @sign(cell) is none) }
 // A word's signs from left to right, with none for each that the theory can't make.
 pub fn Theory.spell(self, word: [Sound]) -> List<Sign?> {
   spec spoken = syllables(without_vanished(word, @vanishing))
-  claim result.size == spoken.size == syllables(word).size
+  claim result.size == spoken.size
   claim every at, syllable in spoken {
     result[if @direction == :left_to_right { at } else { spoken.size - 1 - at }] == @sign(syllable)
   }

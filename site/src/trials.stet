@@ -1,7 +1,8 @@
 // Tests a theory against the words that the player knows.
+import ./script { Script, without_vanished }
 import ./signs { Sign }
-import ./sounds { Word }
-import ./theory { Theory }
+import ./sounds { Vowel, Word, syllables }
+import ./theory { Theory, cells, cells_are_complete }
 import ./visit { Visit }
 
 pub type Fit = fits | clashes | open
@@ -12,7 +13,7 @@ pub data Trial { word: Word, fit: Fit, clashing: List<Sign?> }
 
 fn try_word(theory: Theory, word: Word, signs: [Sign]) -> Trial {
   spec guessed = theory.spell(word)
-  require signs.size == sounds.syllables(word).size
+  require signs.size == theory.spell(word).size
   claim result.word == word and result.clashing.size == signs.size
   claim (result.fit == :clashes)
     == any at, sign in signs { guessed[at] is not none and guessed[at] != sign }
@@ -51,4 +52,23 @@ pub proof fn trials_tell_nothing_new(theory: Theory, a: Visit, b: Visit) {
   require a.known_words() == b.known_words()
   require every word in a.known_words() { a.script.spell(word) == b.script.spell(word) }
   claim try_theory(theory, a) == try_theory(theory, b)
+}
+
+spec fn is_true(theory: Theory, script: Script) -> Bool {
+  theory.direction == script.direction
+    and (every cell in cells { theory.sign(cell) == script.sign(cell) })
+    and every vowel: Vowel { theory.vanishing.has(vowel) == script.vanishing.has(vowel) }
+}
+
+// Nobody who has the script right is told that a word clashes, or is open.
+pub proof fn a_true_theory_fits(theory: Theory, script: Script, word: Word) {
+  require is_true(theory, script)
+  claim try_word(theory, word, script.spell(word)).fit == :fits
+
+  prove without_vanished(word, theory.vanishing) == script.written(word)
+  prove every syllable in syllables(script.written(word)) {
+    theory.sign(syllable) == script.sign(syllable)
+  } by {
+    cells_are_complete(syllable)
+  }
 }

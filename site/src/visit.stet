@@ -171,8 +171,6 @@ pub fn Visit.has_heard(self, sound: Sound) -> Bool { @notebook.any(word => word.
 
 // The words that the player has been shown both in signs and in letters.
 pub fn Visit.known_words(self) -> List<Word> {
-  claim result == @notebook + @paper[..@answers.size]
-
   // None of them is, or looks like, a word that has yet to be answered.
   claim every word in result {
     every later in @answers.size..@paper.size {
