@@ -2,7 +2,7 @@
 import ./script { Script, without_vanished }
 import ./signs { Sign }
 import ./sounds { Vowel, Word, syllables }
-import ./theory { Theory, cells, cells_are_complete }
+import ./theory { Theory, cells }
 import ./visit { Visit }
 
 pub type Fit = fits | clashes | open
@@ -68,7 +68,5 @@ pub proof fn a_true_theory_fits(theory: Theory, script: Script, word: Word) {
   prove without_vanished(word, theory.vanishing) == script.written(word)
   prove every syllable in syllables(script.written(word)) {
     theory.sign(syllable) == script.sign(syllable)
-  } by {
-    cells_are_complete(syllable)
   }
 }
