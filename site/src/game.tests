@@ -3,9 +3,10 @@ import json
 import test_tabs { BrowserTab, css, open_blank_tab }
 import ./journal { Record }
 import ./player {
-  answer, charted_guesses, counts, give, guessed, miss_moves, open_colony, set_effect,
-  set_word_rule, sit_exam,
+  answer, charted_guesses, counts, give, guessed, hand_in_spokes, miss_moves, open_colony,
+  set_effect, set_word_rule, sit_exam,
 }
+import ./sounds
 import ./theorist { theory_after, true_changes }
 
 with test_tabs
@@ -90,4 +91,30 @@ test "neither a true theory nor a false one says anything new when a question is
 
   expect told(tab) == before and counts(tab) == last_counts
   expect tab.name_of(css("canvas")) == "Ants forming signs: no strokes; no strokes"
+}
+
+test "a full journal of full theories opens, and takes a change at a visit with every word" {
+  set_time_limit(240s)
+  kept = theory_after(true_changes(Colony { species: :weaver, number: 2 }))
+  words = ["papipopu", "tatitotu", "kakikoku", "mamimomu", "naninonu", "sasisosu"]
+  reading = Move.answer(:reading(sounds.parse("mamomumi")))
+  played = words.map(word => Move.dictate(sounds.parse(word)))
+    + [Move.sit_exam, reading, :go_on, reading, :go_on, reading, :go_on]
+  full = List.filled_by(100, at => Record {
+    colony: Colony { species: :wood, number: at + 1 },
+    moves: played,
+    theory: kept,
+  })
+
+  tab = open_blank_tab()
+  tab.set_frame_rate(10)
+  tab.resize(340, 700)
+  tab.store(:local, "journal", json.encode(Journal { records: full }))
+  tab.visit("/?colony=wood-100")
+  hand_in_spokes(tab)
+  set_word_rule(tab, "left to right")
+  expect counts(tab) == "0 fit, 11 clash, 0 open"
+  tab.click("See your result")
+  expect tab.count(css(".report li")) == 34 and tab.has_text(css(".report"), "(left to right)")
+  expect not tab.overflows_horizontally(css("html, .theory, .notebook"))
 }
