@@ -31,11 +31,13 @@ Each visit has a panel, "Your theory", with the same choices at every colony. No
 - **Vowels.** Each has an effect, which is a turn and then a mark. Choosing just one of those for an unknown effect leaves the other as none. A vowel can be split, with one effect for *p*, *t* and *k* and another for the rest and the silent shape. Both halves begin with the effect that it had. Joined again, it keeps the effect for *p*, *t* and *k*, or the other if that one's unknown.
 - **Words.** Say which last vowels vanish after a consonant, and which way words run. At first none vanishes, and they run from left to right.
 
-Shapes and effects begin unknown, and can be made unknown again. Your chart has the 34 cells of the final one, so the silent shape shows in it only with a vowel. A cell is blank if its shape or its effect is unknown. Your signs are in dashed violet, on the tracing paper too. Picking one never lights up a sign of the ants', nor the other way round, since that would read an exam word for you.
+Shapes and effects begin unknown, and can be made unknown again. Your chart has the 34 cells of the final one, so the silent shape shows in it only with a vowel. A cell is blank if its shape or its effect is unknown. Your signs are violet, with dashed shapes, on the tracing paper too. Picking one never lights up a sign of the ants', nor the other way round, since that would read an exam word for you.
 
 The theory spells the colony's name, each dictated word, and each exam word that has had its verdict. A word **clashes** if a sign that the theory can make differs from the ants' sign in that place, **fits** if it makes every sign and none differs, and is otherwise **open**. The panel counts them. Unless your chart is blank, the notebook says which each word is, and shows your sign beneath each one that clashes.
 
 You may change the theory all through the exam, up to pressing "See your result". A change counts as playing at that colony. With the result the theory is fixed, and marked by its signs: you're told how many cells were right, wrong and blank, and whether your direction and vanishing vowels were right, and each wrong sign is shown with the true one. If your chart is blank, the panel goes and the result says nothing of it. The exam's score is unaffected.
+
+In a wide window the theory lies beside the notebook, and in a narrower one beneath it. On a phone, a bar along the bottom leads to the question, the notebook or the theory.
 
 ## The rules that it keeps
 
@@ -65,8 +67,21 @@ The proofs are about the rules' files, and cover calls that return. What the pag
 
 **What's done stays done.**
 - Proved: no move changes an earlier word in the notebook, an answer or its mark. Once the paper is set, neither it nor the notebook changes. A move that's allowed is taken down as it was given and leads to the next stage, and any other does nothing.
-- Proved: noting a move in the journal adds it to its own colony's, and leaves every other colony's as they were, unless a full journal forgets them. It never forgets the 99 latest. Changing a draft alters no move, and no other colony's draft. The compiler checks that only `game.play` and `game.redraft` write to the browser's storage.
+- Proved: noting a move in the journal adds it to its own colony's, and leaves every other colony's as they were, unless a full journal forgets them. It never forgets the 99 latest. It leaves that colony's theory as it was. Changing a draft alters no move, no theory, and no other colony's draft. The compiler checks that only `game.play`, `game.redraft` and `game.revise` write to the browser's storage.
 - Only tested: that a visit is replayed from all of its saved moves, that a draft is kept, and that a save from the first version still reads the same. So are several tabs: one that has fallen behind catches up at its next move, and drops that move if it was meant for an earlier stage.
+
+**Until the exam is over, your theory tells you nothing that your notebook doesn't.**
+- Proved: it's tried on just the notebook's words and the exam words that have been answered, none of which looks like a word still to come. Two visits that have those words and spell them alike give any theory the same findings, whatever else is in their scripts and papers. It isn't marked before the result.
+- Proved: a cell is blank exactly when its shape or effect is unknown. A word clashes, fits or is open just as defined above, and the signs that are listed for it are the theory's own, wherever they differ.
+- Only tested: what each turn and mark does to a shape, that the page shows those findings and nothing more, and that picking a sign lights up none of the other kind.
+
+**Every colony's true rules can be entered, and then every word fits and all 34 cells are right.**
+- Proved: a theory with the true chart, direction and vanishing vowels fits every word, and has 34 cells right. For any theory, the result counts the right, wrong and blank cells by their signs, lists each wrong one with the true sign, and judges the direction and the vanishing vowels. For a blank chart there's no marking.
+- Only tested: that such a theory can be entered from signs that a player can trace, which is tried at random colonies and on the page at wood-7. So is the page's account of the marking.
+
+**Changing your theory never changes your words left, paper, answers, marks or draft.**
+- Proved: a change leaves its visit's moves and draft as they were, and the 99 latest other visits. It sets its own entry and no other. It's never refused before the saved moves reach the result, and after that it does nothing.
+- Only tested: that a shape loses its marks, which effect a vowel keeps when it's split or joined, that a theory is saved and an older save has an empty one, and that tabs keep each other's entries, even one that was frozen.
 
 **An address with a code opens the colony that it names, or says that it didn't.**
 - Proved: there's a notice to show exactly when the code isn't empty and isn't read as the colony that was opened.
@@ -74,7 +89,7 @@ The proofs are about the rules' files, and cover calls that return. What the pag
 
 **The rules and hints that are shown are true.** This is only tested. A reader who follows the sentences has to arrive at the whole chart, whatever a hint says without "may" has to hold for each colony, and a linguist has to predict the exam's signs from five dictated words.
 
-The page tests play whole visits, and read words of one to four signs back from the canvas's pixels, on a wide screen and on a phone. They check that a draft leaves a finger room to scroll, in windows of many shapes. They find each syllable under its own marked sign, in both directions, by whether its letters rise or hang below the line. Which letters those are is checked only through the canvas's label. The scenery, the queen and the petals aren't checked at all.
+The page tests play whole visits, and read words of one to four signs back from the canvas's pixels, on a wide screen and on a phone. They check that a draft leaves a finger room to scroll, in windows of many shapes. They find each syllable under its own marked sign, in both directions, by whether its letters rise or hang below the line. Which letters those are is checked only through the canvas's label. They play the theory by pointer and by keyboard, and check that its counts stay in view in windows of five shapes. The scenery, the queen and the petals aren't checked at all.
 
 ## The code
 
@@ -83,15 +98,18 @@ It's all in site/src.
 | | |
 |-|-|
 | The rules | sounds, strokes, signs, script, exam, visit, mistyped |
+| The player's theory | theory, trials, assessment |
 | Inventing a script | colony, bodies, habits |
 | Where ants and fingers go | vector, layout, swarm, scene, drafting |
 | The canvas | sand, show, ground, insects |
 | The state | game, journal |
 | The views | app, and the rest |
 
-A saved visit is a list of moves, which is replayed, and any draft of its last answer. So a change to how scripts or exams are generated changes saved visits and shared addresses too. addresses.tests is there to notice, and its answers aren't to be recorded again. The gate doesn't run slow/every_colony.stet, so run that after touching the generator.
+A saved visit is a list of moves, which is replayed, any draft of its last answer, and a theory. So a change to how scripts or exams are generated changes saved visits and shared addresses too. addresses.tests is there to notice, and its answers aren't to be recorded again. The gate doesn't run slow/every_colony.stet, so run that after touching the generator.
 
-The page uses Stet's look, dialogs and icons, and a toast for a mistyped address. It leaves out these parts:
-- extra/data_table, since the script's chart is a fixed grid of pictures with headings on both sides. It has nothing to sort, and has to stay a grid on a phone. The wrong answers are a plain list of four at most.
+The page uses Stet's look, dialogs and icons, tabs for a theory's entries, and a toast for a mistyped address. It leaves out these parts:
+- extra/data_table, since each chart is a fixed grid of pictures with headings on both sides. It has nothing to sort, and has to stay a grid on a phone. The wrong answers and a theory's wrong signs are plain lists of pictures.
 - Toasts and tooltips for verdicts and hints, since those should stay beside the signs while they're studied.
-- Tabs and shortcuts, since the stages come in a fixed order and the keys are for typing words.
+- The menus' select for turns and marks. Radio buttons show all the pictures at once, cover nothing, and let the arrow keys try each in turn.
+- Tabs for the stages, which come in a fixed order, and for the notebook and the theory, which are studied together.
+- Shortcuts, since the keys are for typing words.
