@@ -15,13 +15,21 @@ It's a web page written in Stet, whose pages are experimental. It has only been 
 1. **Dictate** words of up to four syllables, made from *p t k m n s* and *a i o u*. Each consonant has a shape. A vowel may turn it, flip it, add a mark to it, or vanish at the end of a word.
 2. **Compare** the signs in your notebook. Pick one to trace it, pick another to lay it over, and turn the tracing until they match.
 3. **Keep a theory** of the script, if you like, and see which words fit it.
-4. **Sit the exam.** Read three new words, and assemble a fourth by tracing strokes in the sand, or by picking them as buttons. The words may have sounds that you never tried. You get one try at each, and three right is a pass.
+4. **Sit the exam.** Read three new words, and assemble a fourth by tracing strokes in the sand, or by picking them as buttons. The words may have sounds that you never tried. You get one try at each, and three right is a pass. Leftover words can be spent between questions.
 
 A verdict paints each syllable under its sign, with a vowel that vanished in parentheses, as in “k(a)”. It repeats a wrong reading in letters only. Afterward the result lists each wrong answer beside the word that was set, with the signs of both. You're shown the whole script too, and the ants spell whatever you like. There are four species, each harder than the last. A colony's address, such as `/?colony=wood-7`, gives a friend the same script.
 
 In a colony's code, capitals don't matter, and any characters at its end that are neither letters nor digits are ignored, so `Wood-7).` is corrected to `wood-7`. The number is read as a number, so `wood-07` is too. No other guess is made. Any other code, such as `wod-7` or `wood-7x`, leads to the last colony played, or to a new one, with a notice that quotes up to 40 of its characters. That stays until you dismiss it, reload or go to another colony.
 
 The browser remembers your words, answers and theory at the last hundred colonies, and lists the last eight. It keeps a word that's half assembled too, but not one that's half typed. If two tabs save within a few milliseconds of each other, one move or one change to a theory can be lost.
+
+### Leftover words
+
+The verdict on each of the three readings says how many words you have left, and takes dictation until there are none. Nothing is dictated while a question waits, or at the written word's verdict.
+
+- **The terms** are those before the exam. Each word costs one, joins the dictated words, and has no letters painted under it. One that the notebook lists is only shown again, for nothing, and that includes an exam word that has had its verdict. Any other reading costs a word, whether it was wrong or right.
+- **If you hit on an exam word that's still to come,** or one that's spelled like it, the ants spell it like any other. The queen then sets a new word for that one question, and doesn't tell you, so exam words stay new and a guess gives nothing away.
+- **The sand** shows any word that you pick in the notebook at those verdicts. Only the word that was just marked has its letters painted, and it's the one that a verdict or a reload begins with. While another is there the queen steps out, and the verdict speaks of "your answer" and "the exam word".
 
 ### Your theory
 
