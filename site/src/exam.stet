@@ -49,23 +49,37 @@ pub fn set_paper(edit rng: Rng, script: Script, notebook: [Word]) -> List<Word> 
 
   var paper = List<Word>()
   while paper.size < paper_size {
-    word = propose(edit rng, script, notebook, paper)
-    if is_new(script, word, notebook) and is_new(script, word, paper) { paper.push(word) }
+    paper.push(set_word(edit rng, script, notebook, paper, paper.size))
   }
 
   paper
 }
 
+// A word for this question that's unlike any in the notebook or on the paper.
+pub fn set_word(
+  edit rng: Rng,
+  script: Script,
+  notebook: [Word],
+  paper: [Word],
+  question: Int,
+) -> Word {
+  claim is_new(script, result, notebook) and is_new(script, result, paper)
+  claim syllables(result).size == syllable_counts[question]
+
+  loop {
+    word = propose(edit rng, script, notebook, paper, question)
+    if is_new(script, word, notebook) and is_new(script, word, paper) { return word }
+  }
+}
+
 // Of a few random words, this takes the one with the most syllables that haven't been seen, so that
 // the exam calls for the rules and not for copying.
-fn propose(edit rng: Rng, script: Script, notebook: [Word], earlier: [Word]) -> Word {
-  claim syllables(result).size == syllable_counts[earlier.size]
-
-  question = earlier.size
+fn propose(edit rng: Rng, script: Script, notebook: [Word], paper: [Word], question: Int) -> Word {
+  claim syllables(result).size == syllable_counts[question]
 
   // The last word to be read shows off a vanishing vowel, if the script has one.
   ending = if question == words_to_read - 1 { rng.choice(script.vanishing) } else { none }
-  known = notebook.flat_map(word => syllables(word)) + earlier.flat_map(word => syllables(word))
+  known = notebook.flat_map(word => syllables(word)) + paper.flat_map(word => syllables(word))
   var candidates = List<Word>()
   for _ in 0..12 {
     candidates.push(random_word(edit rng, syllable_counts[question], ending))
