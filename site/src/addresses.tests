@@ -118,3 +118,19 @@ test "a visit that was saved by the first version keeps its words and its marks"
   expect tab.texts(css(".corrections p")) == ["Word 2 was “pumoka”", "You read “a”"]
   expect tab.count(css(".theory, .fit")) == 0
 }
+
+// The paper after each of its last three words has been dictated at the first verdict. These
+// answers were recorded when leftover words could first be spent.
+fn second_paper(colony: Colony) -> Text {
+  var visit = Visit.replay(colony, [:sit_exam, :answer(:reading(parse("a")))])
+  for word in copy visit.paper[1..] { visit.play(:dictate(word)) }
+
+  visit.paper.map(word => letters(word)).join(" ")
+}
+
+test second_paper {
+  colony_at("garden-1")     => "puni nusito pomiku suko"
+  colony_at("wood-7")       => "tosu mutapi nitupo tika"
+  colony_at("leafcutter-5") => "komi sikonu kapito muno"
+  colony_at("weaver-2")     => "napo pisumo pusika toki"
+}

@@ -23,9 +23,11 @@ pub type Visit {
   claim 1 <= @notebook.size <= 1 + @colony.species.patience
   claim @paper.is_empty() or @paper.size == paper_size
   claim 0 <= @question <= @answers.size <= @question + 1 and @answers.size <= @paper.size
-  // No exam word is in the notebook, or looks like one that is, or looks like another exam word.
-  claim every word in @paper {
-    every seen in @notebook { seen != word and @script.spell(seen) != @script.spell(word) }
+  // No exam word is in the notebook, or looks like another exam word. Until it has been answered,
+  // it doesn't look like a word in the notebook either.
+  claim every word in @paper { not @notebook.has(word) }
+  claim every later in @answers.size..@paper.size {
+    every seen in @notebook { @script.spell(seen) != @script.spell(@paper[later]) }
   }
   claim every later in 0..@paper.size {
     every earlier in 0..later {
@@ -51,9 +53,16 @@ pub type Visit {
   claim every method {
     every at, answer in old @answers { @answers.get(at) == answer }
   }
-  // Once the paper is set it stays as it is, and nothing more is dictated.
+  // A question that has been answered stays as it was.
   claim every method {
-    if not old @paper.is_empty() { @paper == old @paper and @notebook == old @notebook }
+    every at in 0..old @answers.size { @paper.get(at) == old @paper[at] }
+  }
+  // Once the paper is set, it and the notebook only change at the verdict on a reading. So nothing
+  // is dictated while a question waits, and that question stays as it is.
+  claim every method {
+    if old @stage() is not :dictating | :marked(0..=2) {
+      @paper == old @paper and @notebook == old @notebook
+    }
   }
 
 pub fn Visit.new(colony: Colony) -> Visit {
@@ -90,10 +99,18 @@ pub fn Visit.stage(self) -> Stage {
 
 pub fn Visit.words_left(self) -> Int { @colony.species.patience + 1 - @notebook.size }
 
+// Whether one question has had its verdict, and another is still to come.
+pub fn Visit.is_between_questions(self) -> Bool {
+  @stage() is :marked(question) and question < words_to_read
+}
+
 pub fn Visit.allows(self, move: Move) -> Bool {
+  // The words that are still to come have no say, since a refusal would give one away.
   claim result == match move {
-    :dictate(word) =>
-      @paper.is_empty() and @notebook.size <= @colony.species.patience and not @notebook.has(word)
+    :dictate(word) => @stage() is :dictating | :marked(0..=2)
+      and @notebook.size <= @colony.species.patience
+      and not @notebook.has(word)
+      and not @paper[..@answers.size].has(word)
     :sit_exam => @paper.is_empty()
     :answer(:reading(_)) => @stage() is :reading(_)
     :answer(:writing(_)) => @stage() == :writing
@@ -101,7 +118,8 @@ pub fn Visit.allows(self, move: Move) -> Bool {
   }
 
   match (@stage(), move) {
-    (:dictating, :dictate(word)) => @words_left() > 0 and not @notebook.has(word)
+    (stage, :dictate(word)) if stage == :dictating or @is_between_questions() =>
+      @words_left() > 0 and not @known_words().has(word)
     (:dictating, :sit_exam) => true
     (:reading(_), :answer(:reading(_))) => true
     (:writing, :answer(:writing(_))) => true
@@ -121,13 +139,18 @@ pub fn Visit.play(edit self, move: Move) {
   claim @answers
     == if is_allowed and move is :answer(answer) { old @answers + [answer] } else { old @answers }
 
+  // A word that has been set is only replaced if the ants have just spelled it.
+  claim every at, set in old @paper {
+    @paper.get(at) == set or (move is :dictate(word) and @script.spell(word) == @script.spell(set))
+  }
+
   // A mark that's been given stands.
   claim every question, mark in (old self).marks() { @marks().get(question) == mark }
 
   // Each question gets a verdict, and each verdict leads to the next question.
   claim if is_allowed {
     @stage() == match move {
-      :dictate(_) => Stage.dictating
+      :dictate(_) => old @stage()
       :sit_exam => :reading(0)
       :answer(_) => :marked(old @answers.size)
       :go_on if @answers.size < 3 => :reading(@answers.size)
@@ -138,7 +161,16 @@ pub fn Visit.play(edit self, move: Move) {
 
   if not @allows(move) { return }
   match move {
-    :dictate(word) => @notebook.push(word)
+    :dictate(word) => {
+      @notebook.push(word)
+
+      // A question to come would be no test once its signs are in the notebook.
+      spoiled = @paper.find_where(set => @script.spell(set) == @script.spell(word))
+      if spoiled is some(question) and question >= @answers.size {
+        var rng = @colony.rng(:exam)
+        @paper[question] = exam.set_word(edit rng, @script, @notebook, @paper, question)
+      }
+    }
     :sit_exam => {
       var rng = @colony.rng(:exam)
       @paper = exam.set_paper(edit rng, @script, @notebook)
@@ -230,7 +262,7 @@ pub data Correction {
 }
 
 pub fn Visit.corrections(self) -> List<Correction> {
-  // The ants take no dictation during the exam.
+  // Before the result, a wrong reading is only spelled for someone who spends a word on it.
   claim if @stage() != :finished { result.is_empty() }
 
   // Afterward there's one for each answer that lost its mark, in the order of the questions.

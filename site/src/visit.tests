@@ -1,5 +1,5 @@
 import ./colony { Species }
-import ./sounds { parse, syllables }
+import ./sounds { letters, parse, syllables }
 
 const wood = Colony { species: :wood, number: 7 }
 
@@ -82,4 +82,95 @@ test "the exam opens with syllables that haven't been seen" {
   visit = Visit.replay(wood, dictated(["patikomu", "nasipotu"]) + [Move.sit_exam])
   seen = visit.notebook.flat_map(word => syllables(word))
   expect syllables(visit.paper[0]).all(syllable => not seen.has(syllable))
+}
+
+// Sits the exam at wood-7 with nothing dictated, and stops at the verdict on the last reading.
+fn at_verdict(readings: [Str]) -> Visit {
+  Visit.replay(
+    wood,
+    [Move.sit_exam] + readings.flat_map(text => [Move.go_on, :answer(:reading(parse(text)))]),
+  )
+}
+
+// The words left and the paper, after these readings and then these dictated words.
+fn after_spending(readings: [Str], texts: [Str]) -> Text {
+  var visit = at_verdict(readings)
+  for move in dictated(texts) { visit.play(move) }
+
+  "{visit.words_left()}: {visit.paper.map(word => letters(word)).join(" ")}"
+}
+
+test after_spending {
+  ["tosu"], ["mi", "ku"]                        => "4: tosu pumoka simano nupa"
+  ["a"], ["p", "t", "k", "m", "n", "s", "nupa"] => "0: tosu pumoka simano nupa"
+
+  // What the notebook lists is free. Any other reading costs a word, even one that was right.
+  ["tasu"], ["natuki", "tosu", "tasu", "tasu"]  => "5: tosu pumoka simano nupa"
+  ["tosu", "pumok"], ["tosu", "pumoka"]         => "6: tosu pumoka simano nupa"
+  ["tosu", "pumok"], ["pumok", "pumoko"]        => "4: tosu pumoka simano nupa"
+}
+
+test "a word is taken before the exam and at the verdict on a reading, and at no other stage" {
+  reading = Move.answer(:reading(parse("a")))
+  var visit = Visit(wood), stages = List<Stage>()
+  for at, move in [
+    Move.sit_exam,
+    reading,
+    :go_on,
+    reading,
+    :go_on,
+    reading,
+    :go_on,
+    :answer(:writing([])),
+    :go_on,
+    :go_on,
+  ] {
+    left = visit.words_left()
+    visit.play(:dictate([sounds.every_sound[at]]))
+    if visit.words_left() < left { stages.push(visit.stage()) }
+    visit.play(move)
+  }
+
+  expect stages == [:dictating, :marked(0), :marked(1), :marked(2)] and visit.stage() == :finished
+}
+
+test "spelling a word that's still to come costs one, and that question alone gets a new word" {
+  (text, spoiled) = each(("pumoka", 1), ("pumok", 1), ("simana", 2), ("nupa", 3), ("nupo", 3))
+  before = at_verdict([text])
+  var visit = copy before
+  visit.play(:dictate(parse(text)))
+  expect visit.words_left() == 5 and visit.notebook.last() == parse(text)
+  expect visit.stage() == :marked(0) and visit.marks() == [false]
+  for at, word in visit.paper {
+    expect (word == before.paper[at]) == (at != spoiled)
+    expect visit.script.spell(word) != visit.script.spell(parse(text))
+  }
+}
+
+test "an exam stays new for someone who spends every word on the questions to come" (
+  colony: Colony,
+  aims: [u8; 6],
+) {
+  var visit = Visit.replay(colony, [:sit_exam]), asked = List<Word>()
+  for question in 0..4 {
+    word = copy visit.paper[question]
+    expect exam.is_new(visit.script, word, visit.notebook + asked)
+    expect visit.script.spell(word).size == [2, 3, 3, 2][question]
+    if question == 2 {
+      expect visit.script.readings(word).size == 1 + visit.script.vanishing.size
+    }
+
+    asked.push(word)
+    if question == 3 { break }
+
+    visit.play(:answer(:reading(word)))
+    for aim in aims[2 * question..2 * question + 2] {
+      readings = visit.script.readings(visit.paper[question + 1 + Int(aim) % (3 - question)])
+      visit.play(:dictate(readings[Int(aim) / 6 % readings.size]))
+    }
+
+    visit.play(:go_on)
+  }
+
+  expect visit.paper == asked and visit.marks() == [true, true, true] and visit.words_left() == 0
 }
