@@ -11,11 +11,13 @@ live scene = match game.visit.stage() {
   :reading(_) => Scene { signs: @spelled, has_queen: true }
   // The queen steps out, since on a phone she would be standing on the strokes.
   :writing => Scene { signs: game.draft, is_draft: true }
-  :marked(_) => Scene {
+  :marked(_) if game.shows_marked_word => Scene {
     signs: @spelled,
     glosses: game.visit.script.glosses(game.word_on_sand),
     has_queen: true,
   }
+  // Any other word is shown as it would be before the exam.
+  :marked(_) => Scene { signs: @spelled }
   :finished => Scene { signs: @spelled, has_queen: true, is_festive: game.visit.is_passed() }
 }
 

@@ -32,7 +32,6 @@ pub live visit = Visit.replay(@colony, @moves)
 task arrive {
   restart on @colony
 
-  @requested = none
   notice = mistyped.notice(@code, @colony)
   if @code != @colony.code() { router.replace("?colony={@colony.code()}") }
 
@@ -52,9 +51,19 @@ pub fn go_to(other: Colony) { router.push("?colony={other.code()}") }
 // A word that the player has asked to see, in place of the latest.
 var requested: Word? = none
 
+// A verdict begins with its own word on the sand, even if it was another tab that led to it.
+task forget_request {
+  restart on @colony, @visit.stage()
+
+  @requested = none
+}
+
 pub live is_in_exam = @visit.stage() is not :dictating | :finished
 
 pub live word_on_sand = @visit.word_on_sand(@requested)
+
+pub live shows_marked_word =
+  @visit.stage() is :marked(question) and @word_on_sand == @visit.paper[question]
 
 pub fn play(move: Move) {
   // A tab that was frozen has missed other tabs' moves, and may be answering an earlier question.

@@ -30,6 +30,7 @@ pub view Notebook() {
 
 view Entry(word: Word, mark: Bool? = none) {
   trial = if game.theory.is_blank() { none } else { game.trials.first_where(it => it.word == word) }
+  is_locked = game.is_in_exam and not game.visit.is_between_questions()
 
   <li class.current={word == game.word_on_sand}>
     <div>
@@ -38,7 +39,7 @@ view Entry(word: Word, mark: Bool? = none) {
         some(false) => <span class="mark danger" role="img" aria-label="Wrong">"✗"</span>
         none => {}
       }
-      <button class="plain word" disabled={game.is_in_exam} on.click={game.request(word)}>
+      <button class="plain word" disabled={is_locked} on.click={game.request(word)}>
         {dotted(word)}
       </button>
       if trial is some(it) { <p class="fit {it.fit.name}">{it.fit.name}</p> }

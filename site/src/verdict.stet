@@ -6,27 +6,35 @@ import ./reading { Heading }
 import ./sounds { letters }
 import ./wording { either }
 
+table remark(is_right: Bool, is_on_sand: Bool) -> Str {
+  true  | true  => "Right. The queen nods."
+  false | true  => "Not quite."
+  true  | false => "Your answer was right."
+  false | false => "Your answer was wrong."
+}
+
 pub view Verdict(question: Int) {
   script = game.visit.script
   word = game.visit.paper[question]
   is_right = game.visit.marks()[question]
 
+  // With another word on the sand, the verdict has to say what it's about.
+  subject = if game.shows_marked_word { "These signs say" } else { "The exam word was" }
+
   <Heading question={question}>
-    if is_right {
-      <span class="success">"Right. The queen nods."</span>
-    } else {
-      <span class="danger">"Not quite."</span>
-    }
+    <span class={if is_right { "success" } else { "danger" }}>
+      {remark(is_right, game.shows_marked_word)}
+    </span>
   </Heading>
   <div id="verdict">
     match game.visit.answers[question] {
       :reading(reading) => {
         readings = script.readings(word).map(it => "“{letters(it)}”")
         <p>
-          "These signs say {either(readings)}."
+          "{subject} {either(readings)}."
           if readings.size > 1 { " Each is accepted, since a last vowel may have vanished." }
         </p>
-        // Its signs would be a free word of dictation, so they wait for the result.
+        // Its signs would be a free word of dictation, so they aren't shown here.
         if not is_right { <p>"You read “{letters(reading)}”."</p> }
       }
       :writing(signs) => {

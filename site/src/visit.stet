@@ -188,7 +188,19 @@ pub fn Visit.word_on_sand(self, requested: Word?) -> Word {
 
   // During it they show the word that the answer is marked against.
   claim if @stage() is :reading(_) | :writing { result == @paper[@answers.size] }
-  claim if @stage() is :marked(_) { result == @paper[@answers.size - 1] }
+  claim if @stage() == :marked(3) { result == @paper[3] }
+
+  // Between questions that gives way to any word that the notebook lists, and to no other.
+  claim if @stage() is :marked(0..=2) {
+    result == match requested {
+      some(word) if @notebook.has(word) or @paper[..@answers.size].has(word) => word
+      else => @paper[@answers.size - 1]
+    }
+  }
+
+  if @is_between_questions() and requested is some(word) and @known_words().has(word) {
+    return word
+  }
 
   match @stage() {
     :dictating if requested is some(word) and @notebook.has(word) => word
