@@ -29,7 +29,7 @@ The verdict on each of the three readings says how many words you have left, and
 
 - **The terms** are those before the exam. Each word costs one, joins the dictated words, and has no letters painted under it. One that the notebook lists is only shown again, for nothing, and that includes an exam word that has had its verdict. Any other reading costs a word, whether it was wrong or right.
 - **If you hit on an exam word that's still to come,** or one that's spelled like it, the ants spell it like any other. The queen then sets a new word for that one question, and doesn't tell you, so exam words stay new and a guess gives nothing away.
-- **The sand** shows any word that you pick in the notebook at those verdicts. Only the word that was just marked has its letters painted, and it's the one that a verdict or a reload begins with. While another is there the queen steps out, and the verdict speaks of "your answer" and "the exam word".
+- **The sand** shows any word that you pick in the notebook at those verdicts. Only the word that was just marked has its letters painted, and it's the one that a verdict or a reload begins with. While another is there the queen steps out, and the verdict speaks of "your exam answer" and "the exam word".
 
 ### Your theory
 

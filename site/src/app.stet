@@ -69,7 +69,7 @@ view Desk() {
     match game.visit.stage() {
       :dictating => <Dictation/>
       :reading(question) => <Reading question={question}/>
-      :marked(question) => <Verdict question={question}/>
+      :marked(question) => <Verdict key={question} question={question}/>
       :writing => <Writing/>
       :finished => <ExamResult/>
     }

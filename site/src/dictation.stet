@@ -6,7 +6,7 @@ import ./word_form { WordForm }
 import ./wording { either }
 
 // A word that's already in the notebook is only shown again.
-fn say_aloud(word: Word) {
+pub fn say_aloud(word: Word) {
   game.play(:dictate(word))
   game.request(word)
 }

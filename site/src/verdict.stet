@@ -1,22 +1,25 @@
 // The desk just after an answer has been marked.
+import ./dictation { say_aloud }
 import ./exam { paper_size }
 import ./game
 import ./ink { InkedWord }
 import ./reading { Heading }
 import ./sounds { letters }
+import ./word_form { WordForm }
 import ./wording { either }
 
 table remark(is_right: Bool, is_on_sand: Bool) -> Str {
   true  | true  => "Right. The queen nods."
   false | true  => "Not quite."
-  true  | false => "Your answer was right."
-  false | false => "Your answer was wrong."
+  true  | false => "Your exam answer was right."
+  false | false => "Your exam answer was wrong."
 }
 
 pub view Verdict(question: Int) {
   script = game.visit.script
   word = game.visit.paper[question]
   is_right = game.visit.marks()[question]
+  left = game.visit.words_left()
 
   // With another word on the sand, the verdict has to say what it's about.
   subject = if game.shows_marked_word { "These signs say" } else { "The exam word was" }
@@ -47,5 +50,11 @@ pub view Verdict(question: Int) {
     <button class="primary" autofocus aria-describedby="verdict" on.click={game.play(:go_on)}>
       if question + 1 < paper_size { "Next word" } else { "See your result" }
     </button>
+    if game.visit.is_between_questions() {
+      <span class="badge patience">"{left.with_noun("word", "words")} left to dictate"</span>
+    }
   </footer>
+  if game.visit.is_between_questions() and left > 0 {
+    <WordForm label="Your word" verb="Dictate" is_main={false} on.word={say_aloud(value)}/>
+  }
 }

@@ -1,6 +1,11 @@
 // What a player can do at a verdict.
 import test_tabs { BrowserTab, css }
-import ./player { answer, dictate, hand_in_spokes, open_colony, sit_exam }
+import ./colony { Colony }
+import ./player {
+  answer, counts, dictate, fit_of, give, hand_in_spokes, noted, open_colony, set_effect,
+  signs_on_sand, sit_exam,
+}
+import ./sounds { parse }
 
 with test_tabs
 
@@ -20,12 +25,24 @@ fn on_sand(tab: BrowserTab) -> Text {
   tab.texts(css("figcaption")).join("") + (painted else "")
 }
 
+// What the desk says of the words left, and whether it takes any.
+fn offer(tab: BrowserTab) -> (Text, Bool) {
+  (tab.texts(css(".patience")).join(""), tab.is_visible("Your word") or tab.is_visible("Dictate"))
+}
+
+fn dictated(tab: BrowserTab) -> List<Text> { tab.texts(css(".dictated .word")) }
+
+fn spelled(code: Str, word: Str) -> List<Text> {
+  script = Colony.from_code(code)?.script() else panic("no colony is at {code}")
+  script.spell(parse(word)).map(sign => sign.description())
+}
+
 test "any word in the notebook can be picked between questions, and the verdict keeps to its own" {
   set_time_limit(120s)
   tab = at_first_verdict("tosu")
   tab.click("na·tu·ki")
   expect on_sand(tab) == "na·tu·ki"
-  expect verdict(tab) == ["Your answer was right.", "The exam word was “tosu”."]
+  expect verdict(tab) == ["Your exam answer was right.", "The exam word was “tosu”."]
   tab.click("Next word")
   expect tab.is_disabled("na·tu·ki") and tab.is_disabled("to·su")
   answer(tab, "pumoki")
@@ -34,7 +51,7 @@ test "any word in the notebook can be picked between questions, and the verdict 
   tab.click("to·su")
   expect on_sand(tab) == "to·su" and tab.texts(css(".current .word")) == ["to·su"]
   expect verdict(tab) == [
-    "Your answer was wrong.",
+    "Your exam answer was wrong.",
     "The exam word was “pumok”, “pumoka” or “pumoko”. Each is accepted, since a last vowel may have vanished.",
     "You read “pumoki”.",
   ]
@@ -60,4 +77,137 @@ test "a verdict that another tab led to begins with its own word on the sand" {
   first.click("Next word")
   answer(first, "pumoka")
   expect on_sand(second) == "pu·mo·ka pu, mo, k(a)"
+}
+
+test "a leftover word is spelled at a verdict, and the marked word can be brought back" {
+  set_time_limit(120s)
+  tab = open_colony("wood-7")
+  sit_exam(tab)
+  expect offer(tab) == ("", false)
+  answer(tab, "tosu")
+  expect offer(tab) == ("6 words left to dictate", true) and tab.is_focused("Next word")
+  expect tab.texts(css(".desk .primary")) == ["Next word"]
+  expect tab.texts(css(".unheard")) == ["p", "m"]
+  dictate(tab, "mi")
+  mi = spelled("wood-7", "mi")
+  expect mi.size == 1 and mi[0].ends_with("left accent, right accent")
+  expect signs_on_sand(tab, 1) == mi and noted(tab, "mi") == mi and on_sand(tab) == "mi"
+  expect dictated(tab) == ["na·tu·ki", "mi"] and offer(tab) == ("5 words left to dictate", true)
+  expect verdict(tab) == ["Your exam answer was right.", "The exam word was “tosu”."]
+  tab.click("to·su")
+  expect signs_on_sand(tab, 2) == spelled("wood-7", "tosu") and on_sand(tab) == "to·su to, su"
+  tab.click("Next word")
+  expect signs_on_sand(tab, 3) == spelled("wood-7", "pumoka") and offer(tab) == ("", false)
+  expect tab.count(css(".unheard")) == 0
+}
+
+test "a wrong reading is spelled for the price of a word, and stays wrong" {
+  set_time_limit(120s)
+  tab = at_first_verdict("tasu")
+  expect verdict(tab) == ["Not quite.", "These signs say “tosu”.", "You read “tasu”."]
+  expect tab.count(css(".desk .inked")) == 0 and offer(tab) == ("6 words left to dictate", true)
+  dictate(tab, "tasu")
+  expect signs_on_sand(tab, 2) == spelled("wood-7", "tasu") and tab.texts(css(".mark")) == ["✗"]
+  expect verdict(tab)
+    == ["Your exam answer was wrong.", "The exam word was “tosu”.", "You read “tasu”."]
+
+  // The notebook lists the marked word too.
+  dictate(tab, "tosu")
+  expect on_sand(tab) == "to·su to, su" and offer(tab) == ("5 words left to dictate", true)
+  for reading in ["pumoka", "simano"] {
+    tab.click("Next word")
+    answer(tab, reading)
+  }
+
+  tab.click("Next word")
+  hand_in_spokes(tab)
+  tab.click("See your result")
+  expect tab.texts(css(".corrections p"))[..2] == ["Word 1 was “tosu”", "You read “tasu”"]
+}
+
+test "a repeat or a mistake costs nothing, and after the last word no more are offered" {
+  set_time_limit(120s)
+  tab = open_colony("wood-7")
+  for word in ["pa", "pi", "po", "pu", "ta"] { dictate(tab, word) }
+
+  sit_exam(tab)
+  answer(tab, "a")
+  expect offer(tab) == ("1 word left to dictate", true)
+  dictate(tab, "natuki")
+  for (text, complaint) in [
+    ("papapapapa", "The sand only has room for 4 syllables."),
+    ("x", "Ants can’t hear “x”. Keep to the ten sounds."),
+  ] {
+    tab.type("Your word", text)
+    tab.press("enter")
+    box = tab.bounding_box(css("#complaint"))
+    expect tab.texts(css("#complaint")) == [complaint] and box.y + box.height <= 800.0
+  }
+
+  expect on_sand(tab) == "na·tu·ki" and offer(tab) == ("1 word left to dictate", true)
+  dictate(tab, "ptkm")
+  expect on_sand(tab) == "p·t·k·m" and offer(tab) == ("0 words left to dictate", false)
+  tab.click(css(".examined .word"))
+  expect verdict(tab)[0] == "Not quite."
+  for _ in 0..2 {
+    tab.click("Next word")
+    answer(tab, "a")
+    expect offer(tab) == ("0 words left to dictate", false) and tab.is_focused("Next word")
+  }
+}
+
+test "the theory is tried on a leftover word" {
+  set_time_limit(120s)
+  tab = open_colony("wood-7")
+  give(tab, "na·tu·ki", 1, "n")
+  set_effect(tab, "u", ["no turn", "hangs a ring in a bowl beneath"])
+  sit_exam(tab)
+  answer(tab, "tosu")
+  dictate(tab, "nu")
+  expect fit_of(tab, "nu") == "clashes 1" and counts(tab) == "0 fit, 1 clashes, 2 open"
+  tab.click(css(".tracing button", text: "Turn"))
+  for label in ["Shapes", "Give the tracing to n"] { tab.click(label) }
+
+  expect fit_of(tab, "nu") == "fits" and on_sand(tab) == "nu"
+  tab.click("New sheet")
+  tab.click(css(".dictated li:nth-child(2) .signs .traceable"))
+  expect tab.name_of(css(".overlay")) == "The tracing: {spelled("wood-7", "nu")[0]}"
+}
+
+test "leftover words are saved, and none is taken at the written word or its verdict" {
+  set_time_limit(120s)
+  tab = at_first_verdict("tosu")
+  for reading in ["pumoka", "simano"] {
+    tab.click("Next word")
+    answer(tab, reading)
+  }
+
+  for word in ["ku", "ki"] { dictate(tab, word) }
+
+  tab.reload()
+  expect tab.is_visible("Word 3 of 4") and on_sand(tab) == "si·ma·no si, ma, n(o)"
+  expect dictated(tab) == ["na·tu·ki", "ku", "ki"]
+  expect offer(tab) == ("4 words left to dictate", true)
+  tab.click("Next word")
+  expect tab.is_visible("Now write “nupa”") and offer(tab) == ("", false)
+  hand_in_spokes(tab)
+  expect offer(tab) == ("", false)
+  tab.click("See your result")
+  expect tab.texts(css(".score"))[0].starts_with("3 of 4.")
+  dictate(tab, "mapo")
+  expect on_sand(tab) == "ma·po" and dictated(tab) == ["na·tu·ki", "ku", "ki"]
+}
+
+test "a leftover word runs in the script's direction, and fits a phone" {
+  set_time_limit(120s)
+  tab = open_colony("weaver-2")
+  tab.resize(340, 700, pixel_ratio: 2.0)
+  sit_exam(tab)
+  answer(tab, "napo")
+  expect offer(tab) == ("5 words left to dictate", true)
+  dictate(tab, "ptkm")
+  expect signs_on_sand(tab, 4, units_wide: 12.1)
+    == ["m", "k", "t", "p"].flat_map(sound => spelled("weaver-2", sound))
+  expect offer(tab) == ("4 words left to dictate", true)
+  expect not tab.overflows_horizontally(css("html, .desk, .notebook"))
 }

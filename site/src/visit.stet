@@ -211,7 +211,7 @@ pub fn Visit.word_on_sand(self, requested: Word?) -> Word {
   }
 }
 
-pub fn Visit.has_heard(self, sound: Sound) -> Bool { @notebook.any(word => word.has(sound)) }
+pub fn Visit.has_heard(self, sound: Sound) -> Bool { @known_words().any(word => word.has(sound)) }
 
 // The words that the player has been shown both in signs and in letters.
 pub fn Visit.known_words(self) -> List<Word> {

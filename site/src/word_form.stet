@@ -3,13 +3,15 @@ import icons { Icon }
 import ./game
 import ./sounds { Misheard, Word, every_sound }
 
-pub view WordForm(label: Str, verb: Str, on.word: Word) {
+// A form that isn't the main thing on the desk leaves the focus and the main button to what is.
+pub view WordForm(label: Str, verb: Str, is_main: Bool = true, on.word: Word) {
   var text = ""
 
   // On a phone, a field that took the focus would raise a keyboard over the ants.
   var has_mouse = not Window.matches_media("(pointer: coarse)")
 
   live complaint = complaint_about(@text)
+  live marks_unheard = game.visit.stage() == :dictating or game.visit.is_between_questions()
 
   fn submit() {
     word = sounds.parse(@text) catch _ { return }
@@ -24,20 +26,20 @@ pub view WordForm(label: Str, verb: Str, on.word: Word) {
         aria-invalid={@complaint is not none}
         aria-describedby="complaint"
         placeholder="type, or tap the sounds"
-        autofocus={@has_mouse}
+        autofocus={is_main and @has_mouse}
         autocomplete="off"
         autocapitalize="off"
         spellcheck="false"
         value={edit @text}
       />
-      <button class="primary" disabled={not is_word(@text)}>{verb}</button>
+      <button class.primary={is_main} disabled={not is_word(@text)}>{verb}</button>
     </div>
     <div class="keys" role="group" aria-label="Sounds">
       for sound in every_sound key sound.letter() {
         <button
           type="button"
           class.vowel={sound is :vowel(_)}
-          class.unheard={game.visit.stage() == :dictating and not game.visit.has_heard(sound)}
+          class.unheard={@marks_unheard and not game.visit.has_heard(sound)}
           on.click={@text += sound.letter()}
         >
           {sound.letter()}
