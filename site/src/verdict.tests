@@ -2,10 +2,10 @@
 import test_tabs { BrowserTab, css }
 import ./colony { Colony }
 import ./player {
-  answer, counts, dictate, fit_of, give, hand_in_spokes, noted, open_colony, set_effect,
+  answer, counts, dictate, fit_of, give, hand_in_spokes, miss_moves, noted, open_colony, set_effect,
   signs_on_sand, sit_exam,
 }
-import ./sounds { parse }
+import ./sounds { dotted, parse }
 
 with test_tabs
 
@@ -210,4 +210,83 @@ test "a leftover word runs in the script's direction, and fits a phone" {
     == ["m", "k", "t", "p"].flat_map(sound => spelled("weaver-2", sound))
   expect offer(tab) == ("4 words left to dictate", true)
   expect not tab.overflows_horizontally(css("html, .desk, .notebook"))
+}
+
+// What the page shows at the first verdict once this word is dictated, but for its letters and
+// signs.
+fn screen_after(word: Str) -> Text {
+  tab = at_first_verdict("tosu")
+  dictate(tab, word)
+  signs = spelled("wood-7", word)
+  expect noted(tab, dotted(parse(word))) == signs
+  var screen = tab.screen().replace(dotted(parse(word)), "…")
+  for sign in signs { screen = screen.replace(sign, "…") }
+
+  tab.store(:local, "journal", none)
+  tab.close()
+  screen
+}
+
+test "nothing tells a player who has dictated a word that was still to come" {
+  set_time_limit(120s)
+  expect screen_after("pumoka") == screen_after("mopuka")
+  expect screen_after("nupa") == screen_after("puna")
+}
+
+test "the question that takes a dictated word's place is marked, and outlasts a reload" {
+  set_time_limit(120s)
+  tab = at_first_verdict("tosu")
+  dictate(tab, "pumok")
+  tab.click("Next word")
+  shown = noted(tab, "?")
+  expect shown == spelled("wood-7", "mutapi") and shown != noted(tab, "pu·mo·k")
+  tab.reload()
+  expect noted(tab, "?") == shown
+  answer(tab, "mutapi")
+  dictate(tab, "simano")
+  tab.reload()
+  expect tab.texts(css(".examined .word")) == ["to·su", "mu·ta·pi"]
+  expect tab.texts(css(".mark")) == ["✓", "✓"] and offer(tab) == ("4 words left to dictate", true)
+}
+
+test "a tab that was frozen at a verdict can't dictate once the next question is put" {
+  set_time_limit(120s)
+  tab = at_first_verdict("tosu")
+  miss_moves(tab, () => tab.click("Next word"))
+  dictate(tab, "mi")
+  expect tab.is_visible("Word 2 of 4") and offer(tab) == ("", false)
+  expect tab.name_of(css("canvas"))
+    == "Ants forming signs: {spelled("wood-7", "pumoka").join("; ")}"
+  answer(tab, "pumoka")
+  expect dictated(tab) == ["na·tu·ki"] and offer(tab) == ("6 words left to dictate", true)
+}
+
+test "a tab that was frozen catches up with a later verdict, and shows that verdict's word" {
+  set_time_limit(120s)
+  word = each("mi", "natuki")
+  tab = at_first_verdict("tosu")
+  miss_moves(tab, () => {
+    tab.click("Next word")
+    answer(tab, "pumoka")
+  })
+
+  dictate(tab, word)
+  expect on_sand(tab) == "pu·mo·ka pu, mo, k(a)" and tab.is_focused("Next word")
+  expect dictated(tab) == ["na·tu·ki"] and offer(tab) == ("6 words left to dictate", true)
+}
+
+test "tabs at one verdict share the leftover words, even one that was frozen" {
+  set_time_limit(120s)
+  first = at_first_verdict("tosu")
+  second = open_colony("wood-7")
+  for (tab, word) in [(first, "pa"), (second, "pi"), (first, "po"), (second, "pu")] {
+    dictate(tab, word)
+  }
+
+  expect offer(first) == ("2 words left to dictate", true) and offer(second) == offer(first)
+  second.close()
+  miss_moves(first, () => for word in ["ta", "ti"] { dictate(first, word) })
+  dictate(first, "mi")
+  expect dictated(first) == ["na·tu·ki", "pa", "pi", "po", "pu", "ta", "ti"]
+  expect on_sand(first) == "to·su to, su" and offer(first) == ("0 words left to dictate", false)
 }
