@@ -21,6 +21,7 @@ test "the guide opens and closes without losing a half-typed word" {
   expect sample_signs(tab, 3) == ["{k}, ring beneath"]
   expect sample_signs(tab, 4) == ["{k}, ring beneath", k]
   expect tab.texts(css(".guide li b")) == ["Dictate", "Compare", "Keep a theory.", "Sit the exam."]
+  expect tab.has_text(css(".guide"), "a pass. Leftover words can be spent between questions.")
   tab.press("escape")
   expect tab.count(css(".sample")) == 0 and tab.value("Your word") == "pat"
 }

@@ -26,7 +26,7 @@ test "a reload gives back no words and no answers" {
     and tab.name_of(css("canvas")) == "{shown}. From the left, they say to, su"
 }
 
-test "a second tab can't be used to dictate during the exam" {
+test "a second tab can't be used to dictate while a question waits" {
   (first, second) = (open_colony("wood-7"), open_colony("wood-7"))
   dictate(first, "pa")
   dictate(second, "mi")

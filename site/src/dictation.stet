@@ -28,7 +28,7 @@ action sit_exam() {
 
 fn warning() -> Text {
   unheard = every_sound.filter(it => not game.visit.has_heard(it)).map(it => "“{it.letter()}”")
-  rule = "The ants take no dictation during the exam."
+  rule = "Leftover words can be spent between questions."
   if unheard.is_empty() {
     rule
   } else {

@@ -42,7 +42,8 @@ pub view Guide(on.close) {
       </li>
       <li>
         <b>"Sit the exam."</b>
-        " Read three new words, and assemble a fourth from strokes. You keep your notebook, and three right is a pass."
+        " Read three new words, and assemble a fourth from strokes. You keep your notebook, and three right is a pass. "
+        "Leftover words can be spent between questions."
       </li>
     </ol>
     <footer><button class="primary" on.click={on.close()}>"Back to the ants"</button></footer>

@@ -12,10 +12,11 @@ const tosu: List<Text> = [
   "bottom spoke, upper right slant, lower left curve, right roof, right floor, left hook, ring beneath, right hook",
 ]
 
-test "the exam asks before it closes dictation, and names the untried sounds" {
+test "the exam asks before it begins, and speaks of leftover words and untried sounds" {
   tab = open_colony("wood-7")
   dictate(tab, "po")
   tab.click("Sit the exam")
+  expect tab.has_text(css("dialog"), "Leftover words can be spent between questions.")
   expect tab.has_text(css("dialog"), "You haven’t tried “m” or “s”,")
   tab.click("Not yet")
   tab.type("Your word", "mis")
