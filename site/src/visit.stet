@@ -198,6 +198,13 @@ pub fn Visit.word_on_sand(self, requested: Word?) -> Word {
     }
   }
 
+  // So no verdict can be made to show a question that's still to come.
+  claim if @stage() is :marked(_) {
+    every later in @answers.size..@paper.size {
+      @script.spell(result) != @script.spell(@paper[later])
+    }
+  }
+
   if @is_between_questions() and requested is some(word) and @known_words().has(word) {
     return word
   }
