@@ -3,7 +3,7 @@ import json
 import test_tabs { BrowserTab, css, open_blank_tab }
 import ./journal { Record }
 import ./player {
-  answer, charted_guesses, counts, give, guessed, hand_in_spokes, miss_moves, open_colony,
+  answer, charted_guesses, counts, dictate, give, guessed, hand_in_spokes, miss_moves, open_colony,
   set_effect, set_word_rule, sit_exam,
 }
 import ./sounds
@@ -117,4 +117,34 @@ test "a full journal of full theories opens, and takes a change at a visit with 
   tab.click("See your result")
   expect tab.count(css(".report li")) == 34 and tab.has_text(css(".report"), "(left to right)")
   expect not tab.overflows_horizontally(css("html, .theory, .notebook"))
+}
+
+// Reaches the third verdict with one word left, having spent the rest on the word to be written.
+fn spoiling_moves(here: Colony) -> List<Move> {
+  reading = Move.answer(:reading(sounds.parse("mamomumi")))
+  var played: List<Move> = [:sit_exam, reading, :go_on, reading, :go_on, reading]
+  for _ in 1..here.species.patience { played.push(:dictate(Visit.replay(here, played).paper[3])) }
+
+  played
+}
+
+test "a full journal of replaced questions opens, and takes a last word of four signs" {
+  set_time_limit(240s)
+  kept = theory_after(true_changes(Colony { species: :weaver, number: 2 }))
+  full = List.filled_by(100, at => {
+    here = Colony { species: :wood, number: at + 1 }
+    Record { colony: here, moves: spoiling_moves(here), theory: kept }
+  })
+
+  tab = open_blank_tab()
+  tab.set_frame_rate(10)
+  tab.resize(340, 700)
+  tab.store(:local, "journal", json.encode(Journal { records: full }))
+  tab.visit("/?colony=wood-100")
+  dictate(tab, "mamomumi")
+  expect tab.texts(css("figcaption, .patience")) == ["ma·mo·mu·mi", "0 words left to dictate"]
+  expect counts(tab) == "0 fit, 10 clash, 0 open"
+  expect not tab.overflows_horizontally(css("html, .desk, .notebook"))
+  tab.click("Other colonies")
+  expect tab.texts(css(".past .badge")) == List<Text>.filled(8, "In the exam")
 }
