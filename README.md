@@ -61,20 +61,28 @@ The proofs are about the rules' files, and cover calls that return. What the pag
 - Only tested: that the generator ends and its scripts pass, which slow/every_colony.stet tries at every address. So is that different sets of strokes look different, and that every stroke is in view whatever the window's shape.
 
 **Exam words are new.**
-- Proved: whatever moves are made, no exam word is the colony's name or a dictated word, or is spelled like one of those or like another exam word. Before the exam, the word that's chosen for the sand is always one from the notebook.
-- Only tested: that the search for such words ends, that it favors unseen syllables, and that the page doesn't give a word or the rules away too soon.
+- Proved: whatever moves are made, no exam word is the colony's name or a dictated word, or is spelled like another exam word. Until it has been answered, it isn't spelled like the name or a dictated word either. Before the exam, the word that's chosen for the sand is always one from the notebook, and at a verdict it never looks like a word still to come.
+- Only tested: that the search for such words ends, that it favors unseen syllables, that a third word which replaces another still loses its last vowel if the script has one to lose, and that the page doesn't give a word or the rules away too soon.
 
-**Until the exam is over, no wrong reading is spelled, and no verdict depends on the words still to come.**
+**Until the exam is over, no wrong reading is spelled unless you spend a word on it, and no verdict depends on the words still to come.**
 - Proved: the list of wrong answers is empty until then. Afterward it has just the answers that lost their marks, in order, each with its own word and the signs of both, which always differ.
 - Only tested: that the page shows that list, and that before it nothing on the page depends on which wrong reading was given, apart from its letters. So is the wording of a verdict.
 
+**Before the result you get no more than the colony's five or six words, and none while a question waits.**
+- Proved: the notebook never holds more than the name and that many words. A word is taken exactly when one is left, the notebook doesn't list it, and it's before the exam or at the verdict on a reading. So the words still to come have no say in that. At such a verdict, the word that's chosen for the sand is the one that you asked for if the notebook lists it, and otherwise the marked one.
+- Only tested: which species has five and which six, the count that's shown, when the page offers dictation, which word has its letters painted, and that the page looks no different if you hit on a word to come. So is that tabs share the words, even one that was frozen.
+
+**Dictating never changes a question that you've seen, an answer, a mark or your theory.**
+- Proved: a question stays as it is while it waits, and once it has been answered. One that's still to come is replaced only when a dictated word is spelled like it. The answers, the marks and the theory are proved under "What's done stays done".
+- Only tested: that a replaced question is the same after a reload.
+
 **The examiner accepts every reading that the script allows.**
-- Proved: an answer gets its mark exactly when it's a reading that's spelled as that question's word is, or a written word with the right signs in order. That word is the one that's chosen for the sand. The score counts those marks, and a pass is a finished exam with three or more.
+- Proved: an answer gets its mark exactly when it's a reading that's spelled as that question's word is, or a written word with the right signs in order. While the question waits, that word is the one that's chosen for the sand. The score counts those marks, and a pass is a finished exam with three or more.
 - Proved: the list of readings for a word has all of those and no others. None is too long for the form, and the word to be written has just the two signs that the draft has room for.
 - Only tested: that the page shows that word, passes on the answer, and shows the marks and the score.
 
 **What's done stays done.**
-- Proved: no move changes an earlier word in the notebook, an answer or its mark. Once the paper is set, neither it nor the notebook changes. A move that's allowed is taken down as it was given and leads to the next stage, and any other does nothing.
+- Proved: no move changes an earlier word in the notebook, an answer or its mark. Once the paper is set, it and the notebook change only at the verdict on a reading. A move that's allowed is taken down as it was given and leads to the next stage, or stays at its own if it's a dictated word. Any other does nothing.
 - Proved: noting a move in the journal adds it to its own colony's, and leaves every other colony's as they were, unless a full journal forgets them. It never forgets the 99 latest. It leaves that colony's theory as it was. Changing a draft alters no move, no theory, and no other colony's draft. The compiler checks that only `game.play`, `game.redraft` and `game.revise` write to the browser's storage.
 - Only tested: that a visit is replayed from all of its saved moves, that a draft is kept, and that a save from the first version still reads the same. So are several tabs: one that has fallen behind catches up at its next move, and drops that move if it was meant for an earlier stage.
 
@@ -114,6 +122,8 @@ It's all in site/src.
 | The views | app, and the rest |
 
 A saved visit is a list of moves, which is replayed, any draft of its last answer, and a theory. So a change to how scripts or exams are generated changes saved visits and shared addresses too. addresses.tests is there to notice, and its answers aren't to be recorded again. The gate doesn't run slow/every_colony.stet, so run that after touching the generator.
+
+A leftover word is saved as any dictated word is, so that a tab with an older page can still read the journal, though it ignores those words. That has one cost. In the first version a frozen tab could save a word during a verdict, as could two tabs that saved at once. Such a word used to be ignored, and now counts as a leftover one.
 
 The page uses Stet's look, dialogs and icons, tabs for a theory's entries, and a toast for a mistyped address. It leaves out these parts:
 - extra/data_table, since each chart is a fixed grid of pictures with headings on both sides. It has nothing to sort, and has to stay a grid on a phone. The wrong answers and a theory's wrong signs are plain lists of pictures.
