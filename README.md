@@ -49,59 +49,68 @@ In a wide window the theory lies beside the notebook, and in a narrower one bene
 
 ## The rules that it keeps
 
-The proofs are about the rules' files, and cover calls that return. What the page draws is only tested.
+A *move* is dictating a word, beginning the exam, answering, or going on from a verdict. A *draft* is the fourth answer while it's being assembled.
+
+The proofs are about the game's rules, and not about the page. These gaps apply to every rule below.
+- **The page is only tested.** That covers how it reads typed letters, what it passes to the rules, and all that it shows.
+- **Rebuilding a visit is only tested.** After each move or reload, the page works out your words, questions and marks afresh from the saved moves.
+- **No proof says that the code finishes,** or that it never stops with an error.
+- **Saved work can be lost** if two tabs save at once, or if the browser is killed within a minute of the save.
+- **Versions can disagree.** A tab that still runs the page from before leftover words can show a question that has been replaced, and an answer that's right there is wrong after a reload. A rare older save can lose a mark in the same way (see "The code").
 
 **The same sounds always give the same signs.**
 - Proved: a word has one sign for each syllable, taken from the script's chart and laid out in its direction. A visit has its colony's script, and no move changes that.
-- Only tested: that an address always gives the same script, name and exam. The tests hold a hundred colonies of each species to what they first were, and one of each on the page itself. slow/every_colony.stet does so for all 399,996 scripts and names. Turning typed letters into sounds is only tested too.
+- Only tested: that an address always gives the same script, name and exam. The tests compare a hundred colonies of each species with the first version's, and one of each on the page itself. slow/every_colony.stet compares all 399,996 scripts and names.
 
 **Different sounds never share a sign by accident.**
-- Proved: no two syllables have the same set of strokes, and none has no strokes. Two words are spelled alike exactly when all that differs is a last vowel, after a consonant, which that script lets vanish.
-- Checked at run time: those proofs hold because each script is checked as it's generated, and the page would panic sooner than use one that failed.
-- Only tested: that the generator ends and its scripts pass, which slow/every_colony.stet tries at every address. So is that different sets of strokes look different, and that every stroke is in view whatever the window's shape.
+- Proved: no two syllables have the same set of strokes, and each has at least one stroke. Two different words are spelled alike exactly when all that differs is a last vowel, after a consonant, which that script lets vanish.
+- Checked at run time: those proofs hold because each script is checked as it's generated. If one failed, the page would stop with an error and not use it.
+- Only tested: that every address gets a script that passes, which slow/every_colony.stet tries. So is that different sets of strokes look different, and that every stroke is in view whatever the window's shape.
 
 **Exam words are new.**
-- Proved: whatever moves are made, no exam word is the colony's name or a dictated word, or is spelled like another exam word. Until it has been answered, it isn't spelled like the name or a dictated word either. Before the exam, the word that's chosen for the sand is always one from the notebook, and at a verdict it never looks like a word still to come.
-- Only tested: that the search for such words ends, that it favors unseen syllables, that a third word which replaces another still loses its last vowel if the script has one to lose, and that the page doesn't give a word or the rules away too soon.
+- Proved: no exam word is the colony's name or a dictated word, or is spelled like another exam word. Until it has been answered, it isn't spelled like the name or a dictated word either.
+- Proved: before the exam, the word for the sand is always one from the notebook. At a verdict, it never looks like an exam word still to come.
+- Only tested: that the queen favors syllables that you haven't seen, and that nothing else gives a word or the script away too soon. So is that the third word ends in a vanishing vowel if the script has one, even when it replaces another.
 
-**Until the exam is over, no wrong reading is spelled unless you spend a word on it, and no verdict depends on the words still to come.**
-- Proved: the list of wrong answers is empty until then. Afterward it has just the answers that lost their marks, in order, each with its own word and the signs of both, which always differ.
-- Only tested: that the page shows that list, and that before it nothing on the page depends on which wrong reading was given, apart from its letters. So is the wording of a verdict.
+**Until the exam is over, giving a wrong reading doesn't get it spelled, and no verdict depends on the words still to come.** You can still spend a word on that reading, and it may happen to be a later question.
+- Proved: the list of wrong answers is empty until the result. Then it has just the answers that lost their marks, in order. Each comes with the word that was set and the signs of both, which always differ.
+- Only tested: what a verdict says and shows, and that before the result nothing on the page depends on which wrong reading was given, apart from its letters.
 
 **Before the result you get no more than the colony's five or six words, and none while a question waits.**
-- Proved: the notebook never holds more than the name and that many words. A word is taken exactly when one is left, the notebook doesn't list it, and it's before the exam or at the verdict on a reading. So the words still to come have no say in that. At such a verdict, the word that's chosen for the sand is the one that you asked for if the notebook lists it, and otherwise the marked one.
-- Only tested: which species has five and which six, the count that's shown, when the page offers dictation, which word has its letters painted, and that the page looks no different if you hit on a word to come. So is that tabs share the words, even one that was frozen.
+- Proved: no more words are taken than the colony allows. One is taken exactly when you have one left, the notebook doesn't list it, and it's before the exam or at the verdict on a reading. So the exam words still to come have no say in that.
+- Proved: at such a verdict, the word for the sand is the one that you asked for if the notebook lists it, and otherwise the one that was just marked.
+- Only tested: which species allows five and which six, the count of words left, and that the page looks no different if you hit on an exam word still to come. So is that tabs share the words, even one that was frozen.
 
 **Dictating never changes a question that you've seen, an answer, a mark or your theory.**
-- Proved: a question stays as it is while it waits, and once it has been answered. One that's still to come is replaced only when a dictated word is spelled like it. The answers, the marks and the theory are proved under "What's done stays done".
-- Only tested: that a replaced question is the same after a reload.
+- Proved: a question stays as it is while it waits, and once it has been answered. One that's still to come is replaced only when a dictated word is spelled like it. Answers, marks and the theory are under "What's done stays done".
 
 **The examiner accepts every reading that the script allows.**
-- Proved: an answer gets its mark exactly when it's a reading that's spelled as that question's word is, or a written word with the right signs in order. While the question waits, that word is the one that's chosen for the sand. The score counts those marks, and a pass is a finished exam with three or more.
-- Proved: the list of readings for a word has all of those and no others. None is too long for the form, and the word to be written has just the two signs that the draft has room for.
-- Only tested: that the page shows that word, passes on the answer, and shows the marks and the score.
+- Proved: a reading gets its mark exactly when it's spelled as that question's word is, and a written word exactly when it has the right signs in order. While a question waits, its word is the word for the sand. The score counts those marks, and a pass is a finished exam with three or more.
+- Proved: a word's list of readings has every right one and no other. No right reading has more than four syllables, and the word to be written has exactly two signs.
+- Only tested: that the form lets you enter those answers.
 
 **What's done stays done.**
-- Proved: no move changes an earlier word in the notebook, an answer or its mark. Once the paper is set, it and the notebook change only at the verdict on a reading. A move that's allowed is taken down as it was given and leads to the next stage, or stays at its own if it's a dictated word. Any other does nothing.
-- Proved: noting a move in the journal adds it to its own colony's, and leaves every other colony's as they were, unless a full journal forgets them. It never forgets the 99 latest. It leaves that colony's theory as it was. Changing a draft alters no move, no theory, and no other colony's draft. The compiler checks that only `game.play`, `game.redraft` and `game.revise` write to the browser's storage.
-- Only tested: that a visit is replayed from all of its saved moves, that a draft is kept, and that a save from the first version still reads the same. So are several tabs: one that has fallen behind catches up at its next move, and drops that move if it was meant for an earlier stage.
+- Proved: no move changes an earlier dictated word, an answer or its mark. A move that's allowed is recorded as you gave it. Dictating leaves you where you are, and the other moves lead on by one step. A move that isn't allowed does nothing.
+- Proved: saving a move adds it to its own colony's moves, and leaves your theory as it was. The 99 latest other visits stay as they were, and an older one is forgotten only when a hundred are saved. Changing a draft alters no move, no theory, and no other colony's draft.
+- Checked by the compiler: only the code for a move, a draft or a theory writes to the browser's storage.
+- Only tested: that a draft is kept, and that a save from the first version still reads the same. So are several tabs: one that has fallen behind catches up at its next move, and drops that move if it was meant for an earlier step.
 
 **Until the exam is over, your theory tells you nothing that your notebook doesn't.**
-- Proved: it's tried on just the notebook's words and the exam words that have been answered, none of which looks like a word still to come. Two visits that have those words and spell them alike give any theory the same findings, whatever else is in their scripts and papers. It isn't marked before the result.
-- Proved: a cell is blank exactly when its shape or effect is unknown. A word clashes, fits or is open just as defined above, and the signs that are listed for it are the theory's own, wherever they differ.
-- Only tested: what each turn and mark does to a shape, that the page shows those findings and nothing more, and that picking a sign lights up none of the other kind.
+- Proved: it's tried on just the colony's name, the dictated words and the answered exam words, none of which looks like an exam word still to come. What it finds depends on those words and their signs, and on nothing else in the script or the exam. It isn't marked before the result.
+- Proved: a cell is blank exactly when its shape or effect is unknown. A word clashes, fits or is open just as defined above, and the signs that are listed for a clash are those in your chart.
+- Only tested: that each sign in your chart is the one that its shape and effect make, and that picking one of your signs lights up none of the ants', nor the other way round.
 
 **Every colony's true rules can be entered, and then every word fits and all 34 cells are right.**
-- Proved: a theory with the true chart, direction and vanishing vowels fits every word, and has 34 cells right. For any theory, the result counts the right, wrong and blank cells by their signs, lists each wrong one with the true sign, and judges the direction and the vanishing vowels. For a blank chart there's no marking.
-- Only tested: that such a theory can be entered from signs that a player can trace, which is tried at random colonies and on the page at wood-7. So is the page's account of the marking.
+- Proved: a theory with the true chart, direction and vanishing vowels fits every word, and has 34 cells right. For any theory, the result counts the right, wrong and blank cells by their signs, lists each wrong one with the true sign, and judges the direction and the vanishing vowels. A blank chart isn't marked.
+- Only tested: that the true chart can be entered from signs that a player can trace, which is tried at random colonies and on the page at wood-7.
 
-**Changing your theory never changes your words left, paper, answers, marks or draft.**
-- Proved: a change leaves its visit's moves and draft as they were, and the 99 latest other visits. It sets its own entry and no other. It's never refused before the saved moves reach the result, and after that it does nothing.
-- Only tested: that a shape loses its marks, which effect a vowel keeps when it's split or joined, that a theory is saved and an older save has an empty one, and that tabs keep each other's entries, even one that was frozen.
+**Changing your theory never changes your words left, questions, answers, marks or draft.**
+- Proved: a change sets its own entry and no other. It leaves that visit's moves and draft as they were, and the 99 latest other visits too. Before the result it's never refused, and after that it does nothing.
+- Only tested: that a shape loses its marks, and which effect a vowel keeps when it's split or joined. So is that a theory is saved, that an older save has an empty one, and that tabs keep each other's entries, even one that was frozen.
 
 **An address with a code opens the colony that it names, or says that it didn't.**
 - Proved: there's a notice to show exactly when the code isn't empty and isn't read as the colony that was opened.
-- Only tested: how a code is read, what the notice says, and that the page shows it, in view and marked as an alert. No real screen reader has been tried.
+- Only tested: how a code is read, what the notice says, and that it's in view and marked as an alert. No real screen reader has been tried.
 
 **The rules and hints that are shown are true.** This is only tested. A reader who follows the sentences has to arrive at the whole chart, whatever a hint says without "may" has to hold for each colony, and a linguist has to predict the exam's signs from five dictated words.
 
