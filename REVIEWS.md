@@ -27,3 +27,29 @@ Each of these can cost a player a mark or some work.
 - The proved rules, in 600 random visits that kept dictating the exam's own words. Each stroke was traced in both directions and tapped. slow/every_colony.stet passes.
 - Three planted mistakes, which `stet prove` passed: saved moves replayed backward, a theory's shape flipped before its vowel's effect, and typed words refused at five letters. The tests weren't run on them.
 - Not tried: a screen reader, another browser, or a real phone.
+
+## 2027-01-08, a second review, at bf41b62
+
+One new bug, on the canvas. Again none was found in the scripts, the exam, the marks or the theory. The code hasn't changed since the review above, so its bug and its five points still stand.
+
+### Bug: once the browser's graphics have been reset, the sand is never wiped again
+
+- **Input.** Open `/?colony=wood-7` in Chromium and sit the exam. Have the browser restart its graphics process, as it may after a driver's fault or when a phone is short of memory. I used the DevTools command `Browser.crashGpuProcess`, once. Answer "tosu" and press "Next word". Go on to the written question.
+- **Right answer.** The sand shows the three signs of pumoka and nothing else, and later just the draft. SPEC.md says that the same sounds always give the same signs, and the player gets one try at "what is shown". The browser restores the canvas by itself, and the page goes on drawing there.
+- **What it did.** The ground went, and everything that was drawn from then on stayed. Under "Read this", pumoka lay on top of tosu, with "to" and "su" still painted beneath it, among the smeared tracks of every ant. Half of the canvas was dark, against 7% without the reset. At the written question 78% was, so a draft couldn't be made out, and the notebook has no copy of that.
+- **How far it goes.** It happened at every try: in the build and the release, with and without an accelerated canvas, and with reduced motion. Nothing tells the player what's wrong. A reload mends it and keeps the visit. I haven't seen a reset happen unprompted, so I can't say how common one is.
+
+### For the owner to decide
+
+1. **In a wide, short window, the answer is at the far end of the page.** At 932 by 350, a large phone held sideways, sit the exam at wood-7. The sand stays pinned, with the field and the sound keys below the window's edge. "Answer" isn't all in view until 740 of the page's 826 pixels have been scrolled, long after the notebook has gone, and that width has no bar to lead there. At 1093 by 500, each Tab along a verdict's sound keys scrolls the notebook further, and leaves the key mostly out of view.
+2. **A screen reader isn't handed the mark for the written word.** After "Hand it in", the focus goes to "See your result". Its description is "The ants are showing you how they write “nupa”. You wrote…" and the strokes, whether they were right or wrong, and no live region gives the mark. The player has to go back to the heading. I read this from Chromium's accessibility tree, and not with a real screen reader.
+3. **A pinch or a swipe on the draft draws on it.** At 390 by 750, spreading two fingers didn't zoom, and added a lower right slant. One swipe up the right sign added four strokes. There's no undo, but each can be tapped out before the word is handed in.
+4. **Very large type makes a phone scroll sideways.** With the browser's font at 24 pixels, "mamomuma" dictated and a sign traced, the page was 427 wide in a window of 360.
+
+### What else was tried
+
+- 48 whole visits to the released site, twelve of each species, with random words, leftover words, theories and reloads. A separate speller, fed only the final chart and rules, agreed with every word's signs, each verdict's list of readings, each reading's mark, each fit or clash, and the theory's report. The readings given were random, so this says little about marking right ones.
+- The tests of addresses, colonies, visits, the journal and the theory's report, run as the page's JavaScript (`stet test --js`). `stet release` passes.
+- Blocked storage, which plays on and says that it can't save. "Turn" on a draft in a tab that had really been frozen. Double taps on "Hand it in" wherever the next button lands under it, in eleven windows. A drag that ends outside the sand, and two mouse buttons at once.
+- A light high-contrast theme, Chromium's automatic darkening and an Arabic locale, in which the signs are all legible. Two idle minutes and 120 changes of colony, which added 1.4 MB to the heap.
+- Not tried: a real screen reader, another browser, or a real phone.
