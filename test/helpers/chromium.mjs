@@ -1,0 +1,137 @@
+// Opens the built site in Chromium, for the scripts that need what a page test can't set up.
+import { spawn } from "node:child_process"
+import { once } from "node:events"
+import { mkdtemp, readFile, rm } from "node:fs/promises"
+import { createServer } from "node:http"
+import { tmpdir } from "node:os"
+import { extname, join } from "node:path"
+import { setTimeout as sleep } from "node:timers/promises"
+
+const contentTypes = { ".html": "text/html", ".js": "text/javascript", ".svg": "image/svg+xml" }
+
+async function serveSite() {
+  const server = createServer(async (request, response) => {
+    const { pathname } = new URL(request.url, "http://localhost")
+    const file = join(process.env.SITE, pathname == "/" ? "index.html" : pathname)
+    const body = await readFile(file).catch(() => null)
+    response.writeHead(body ? 200 : 404, { "content-type": contentTypes[extname(file)] ?? "" })
+    response.end(body)
+  })
+
+  await once(server.listen(0, "127.0.0.1"), "listening")
+  return server
+}
+
+// Returns a function that sends a DevTools command down Chromium's pipe, and waits for its answer.
+function connect(browser) {
+  const waiting = new Map()
+  let sent = 0, unread = ""
+  browser.stdio[4].setEncoding("utf8").on("data", text => {
+    const messages = (unread + text).split("\0")
+    unread = messages.pop()
+    for (const message of messages.map(it => JSON.parse(it))) waiting.get(message.id)?.(message)
+  })
+
+  return async (method, params = {}, sessionId) => {
+    const id = ++sent
+    browser.stdio[3].write(JSON.stringify({ id, method, params, sessionId }) + "\0")
+    const { result, error } = await new Promise(resolve => waiting.set(id, resolve))
+    if (error) throw new Error(`${method}: ${error.message}`)
+    return result
+  }
+}
+
+// Opens wood-7 in a browser of its own, which is closed when the test ends.
+export async function openColony(test, { width, height, pixelRatio = 1, media = {} }) {
+  const server = await serveSite()
+  const profile = await mkdtemp(join(tmpdir(), "ants-"))
+  const flags = ["--headless", "--remote-debugging-pipe", `--user-data-dir=${profile}`]
+
+  // Chromium has no sandbox for root.
+  if (process.getuid() == 0) flags.push("--no-sandbox")
+  const stdio = ["ignore", "ignore", "ignore", "pipe", "pipe"]
+  const browser = spawn(process.env.CHROME_PATH ?? "chromium", flags, { stdio })
+  const exited = once(browser, "exit")
+  const send = connect(browser)
+  test.after(async () => {
+    send("Browser.close")
+    await exited
+    server.close()
+    await rm(profile, { recursive: true, maxRetries: 10 })
+  })
+
+  const { targetId } = await send("Target.createTarget", { url: "about:blank" })
+  const { sessionId } = await send("Target.attachToTarget", { targetId, flatten: true })
+  const tab = new Tab((method, params) => send(method, params, sessionId))
+  const features = Object.entries(media).map(([name, value]) => ({ name, value }))
+  await tab.send("Emulation.setEmulatedMedia", { features })
+  await tab.resize(width, height, pixelRatio)
+  await tab.send("Page.navigate", { url: `http://127.0.0.1:${server.address().port}/?colony=wood-7` })
+  await tab.find("canvas")
+  return tab
+}
+
+// Asks until the answer is truthy or the time is up, and returns the last answer.
+export async function eventually(ask, seconds = 30) {
+  const deadline = Date.now() + seconds * 1000
+  for (;;) {
+    const answer = await ask()
+    if (answer || Date.now() > deadline) return answer
+    await sleep(50)
+  }
+}
+
+class Tab {
+  constructor(send) { this.send = send }
+
+  // Runs a function in the page, where it sees nothing of this script but its arguments.
+  async run(code, ...args) {
+    const expression = `(${code})(...${JSON.stringify(args)})`
+    const { result, exceptionDetails } =
+      await this.send("Runtime.evaluate", { expression, awaitPromise: true, returnByValue: true })
+    if (exceptionDetails) throw new Error(exceptionDetails.exception.description)
+    return result.value
+  }
+
+  nextFrame() { return this.run(() => new Promise(requestAnimationFrame)) }
+
+  resize(width, height, deviceScaleFactor = 1) {
+    const metrics = { width, height, deviceScaleFactor, mobile: false }
+    return this.send("Emulation.setDeviceMetricsOverride", metrics)
+  }
+
+  // Waits for an element that matches, and has this label if one is given. Scrolls to it, and
+  // returns its middle.
+  async find(selector, label) {
+    const point = await eventually(() => this.run((selector, label) => {
+      const element = [...document.querySelectorAll(selector)].find(it =>
+        !it.disabled && (!label || (it.ariaLabel ?? it.textContent.trim()) == label))
+      if (!element) return null
+      element.scrollIntoView({ block: "center" })
+      const box = element.getBoundingClientRect()
+      return { x: box.x + box.width / 2, y: box.y + box.height / 2 }
+    }, selector, label))
+    if (!point) throw new Error(`found no ${label ?? selector}`)
+    return point
+  }
+
+  async clickAt(point) {
+    for (const type of ["mousePressed", "mouseReleased"]) {
+      await this.send("Input.dispatchMouseEvent", { type, button: "left", clickCount: 1, ...point })
+    }
+
+    await this.nextFrame()
+  }
+
+  async click(label, selector = "button, input, label") {
+    await this.clickAt(await this.find(selector, label))
+  }
+
+  async type(label, text) {
+    await this.click(label)
+    await this.send("Input.insertText", { text })
+  }
+
+  // A picture of the window, as a PNG in base 64.
+  async screenshot() { return (await this.send("Page.captureScreenshot")).data }
+}
