@@ -133,5 +133,7 @@ class Tab {
   }
 
   // A picture of the window, as a PNG in base 64.
-  async screenshot() { return (await this.send("Page.captureScreenshot")).data }
+  async screenshot() {
+    return (await this.send("Page.captureScreenshot", { optimizeForSpeed: true })).data
+  }
 }
