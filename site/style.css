@@ -132,3 +132,12 @@ aside:has(.in-use) > :not(.in-use) :is(button, input) { scroll-margin-bottom: 9r
 /* The player's own signs are dashed as well as violet, for someone who can't tell the color. */
 .guess { stroke-dasharray: 0.36 0.28 }
 .inked.guess { stroke: var(--guess); stroke-width: 0.17 }
+
+/* A contrast theme recolors the paper and the text, but leaves an SVG's strokes as they are. */
+@media (forced-colors: active) {
+  .inked { stroke: currentColor }
+}
+
+@media (forced-colors: active) and (prefers-color-scheme: dark) {
+  :root { --guess: #d0a3ff }
+}

@@ -33,9 +33,11 @@
   box-shadow: inset 0 0 0 2px var(--guess);
 }
 
-@media (forced-colors: active) {
-  .choice input:checked { border: 2px solid }
-}
-
 .turn { --sign-height: 1.4rem; stroke-width: 0.24 }
 .stand-in { stroke: #b9a67c; stroke-width: 0.1 }
+
+@media (forced-colors: active) {
+  .choice input:checked { border: 2px solid }
+  button[aria-pressed="true"] { background: Highlight; box-shadow: none }
+  .stand-in { stroke: currentColor; opacity: 0.55 }
+}

@@ -20,6 +20,14 @@
 .tools { display: flex; flex-wrap: wrap; gap: 0.25rem }
 .tools button { padding-inline: 0.38rem }
 
+/* The sheet stays white. Only black has 4.5 to 1 against a sign that has as much against white. */
+@media (forced-colors: active) {
+  .overlay { forced-color-adjust: none }
+  .under { stroke: #b85c00 }
+  .under.guess { stroke: #9455dd }
+  .over, .over.guess { stroke: black }
+}
+
 /* A phone that's held sideways has little room left over the paper and the bar. */
 @media (max-height: 26rem) {
   .in-use { padding-block: 0.3rem }

@@ -8,6 +8,11 @@
 .tray button[aria-pressed="true"] { background: #f7d98f; box-shadow: inset 0 0 0 2px var(--primary) }
 .guide { stroke: #c9b991; stroke-width: 0.07 }
 
+@media (forced-colors: active) {
+  .tray button[aria-pressed="true"] { background: Highlight; box-shadow: none }
+  .guide { stroke: currentColor; opacity: 0.35 }
+}
+
 @container (max-width: 44rem) {
   .tools b { width: 100% }
 }
