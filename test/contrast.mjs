@@ -35,17 +35,6 @@ function openInTheme(test, scheme) {
   })
 }
 
-async function colorsAt(tab, points) {
-  return tab.run(async (picture, points) => {
-    const bytes = Uint8Array.from(atob(picture), it => it.charCodeAt(0))
-    const bitmap = await createImageBitmap(new Blob([bytes]))
-    const pen = new OffscreenCanvas(bitmap.width, bitmap.height).getContext("2d")
-    pen.drawImage(bitmap, 0, 0)
-    return points.map(({ x, y }) =>
-      [...pen.getImageData(x * devicePixelRatio, y * devicePixelRatio, 1, 1).data].slice(0, 3))
-  }, await tab.screenshot(), points)
-}
-
 async function whileHidden(tab, selector, look) {
   const setVisibility = to => tab.run((selector, to) => {
     for (const it of document.querySelectorAll(selector)) it.style.visibility = to
@@ -68,8 +57,8 @@ async function inks(tab, selector) {
     }), selector)
 
   assert.ok(paths.length > 0, `nothing matches ${selector}`)
-  const inked = await colorsAt(tab, paths)
-  const bare = await whileHidden(tab, `${selector}, ${guides}`, () => colorsAt(tab, paths))
+  const inked = await tab.colorsAt(paths)
+  const bare = await whileHidden(tab, `${selector}, ${guides}`, () => tab.colorsAt(paths))
   return paths.map((path, at) => ({ ...path, ink: inked[at], ground: bare[at] }))
 }
 

@@ -132,8 +132,24 @@ class Tab {
     await this.send("Input.insertText", { text })
   }
 
-  // A picture of the window, as a PNG in base 64.
-  async screenshot() {
-    return (await this.send("Page.captureScreenshot", { optimizeForSpeed: true })).data
+  // The red, green and blue that the screen shows at each of these points of the page. A picture is
+  // slow to take, so it's no larger than it has to be.
+  async colorsAt(points) {
+    const [[x, width], [y, height]] = ["x", "y"].map(axis => {
+      const places = points.map(point => Math.floor(point[axis]))
+      return [Math.min(...places), Math.max(...places) - Math.min(...places) + 1]
+    })
+
+    const clip = { x, y, width, height, scale: 1 }
+    const { data } = await this.send("Page.captureScreenshot", { clip, optimizeForSpeed: true })
+    return this.run(async (png, points) => {
+      const bytes = Uint8Array.from(atob(png), it => it.charCodeAt(0))
+      const bitmap = await createImageBitmap(new Blob([bytes]))
+      const canvas = new OffscreenCanvas(bitmap.width, bitmap.height)
+      const pen = canvas.getContext("2d", { willReadFrequently: true })
+      pen.drawImage(bitmap, 0, 0)
+      return points.map(([x, y]) =>
+        [...pen.getImageData(x * devicePixelRatio, y * devicePixelRatio, 1, 1).data].slice(0, 3))
+    }, data, points.map(point => [point.x - x, point.y - y]))
   }
 }
