@@ -3,7 +3,7 @@
 import assert from "node:assert/strict"
 import test from "node:test"
 import { openColony } from "./helpers/chromium.mjs"
-import { answer, assembleSpokes, pickSign, sitExam } from "./helpers/player.mjs"
+import { assembleSpokes, pickSign, readAll } from "./helpers/player.mjs"
 
 // Whatever is drawn on paper and isn't an icon or a guide line is a sign.
 const guides = ":is(.guide, .stand-in):is(path)"
@@ -111,12 +111,7 @@ for (const scheme of ["dark", "light"]) {
     await check("turns, marks and a clash")
     await checkGuides("the marks")
 
-    await sitExam(tab)
-    for (let question = 0; question < 3; question++) {
-      await answer(tab, "pa")
-      await tab.click("Next word")
-    }
-
+    await readAll(tab, "pa")
     await tab.click("Words")
     await tab.click("Strokes as buttons")
     await assembleSpokes(tab)

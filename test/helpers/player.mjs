@@ -20,3 +20,27 @@ export async function assembleSpokes(tab) {
   await tab.click("top spoke", "[aria-label='Left sign'] button")
   await tab.click("top spoke", "[aria-label='Right sign'] button")
 }
+
+// Sits the exam with nothing dictated, and goes as far as the word that has to be written.
+export async function readAll(tab, reading) {
+  await sitExam(tab)
+  for (let question = 0; question < 3; question++) {
+    await answer(tab, reading)
+    await tab.click("Next word")
+  }
+}
+
+// Where a point of the draft is in the window. The signs' middles are at -1.4 and 1.4.
+export async function onDraft(tab, x, y) {
+  const middle = await tab.find("canvas")
+  const zoom = await tab.run(() => {
+    const canvas = document.querySelector("canvas")
+    return Math.min(canvas.clientWidth / 6, canvas.clientHeight / 5.7)
+  })
+
+  return { x: middle.x + x * zoom, y: middle.y + y * zoom }
+}
+
+export function drafted(tab) {
+  return tab.run(() => document.querySelector("canvas").ariaLabel.replace("Ants forming signs: ", ""))
+}
