@@ -45,7 +45,9 @@ function connect(browser) {
 export async function openColony(test, { width, height, pixelRatio = 1, media = {} }) {
   const server = await serveSite()
   const profile = await mkdtemp(join(tmpdir(), "ants-"))
-  const flags = ["--headless", "--remote-debugging-pipe", `--user-data-dir=${profile}`]
+
+  // With no GPU, the same drawing always gives the same pixels.
+  const flags = ["--headless", "--disable-gpu", "--remote-debugging-pipe", `--user-data-dir=${profile}`]
 
   // Chromium has no sandbox for root.
   if (process.getuid() == 0) flags.push("--no-sandbox")
@@ -71,9 +73,9 @@ export async function openColony(test, { width, height, pixelRatio = 1, media = 
   return tab
 }
 
-// Asks until the answer is truthy or the time is up, and returns the last answer.
-export async function eventually(ask, seconds = 30) {
-  const deadline = Date.now() + seconds * 1000
+// Asks until the answer is truthy or half a minute has passed, and returns the last answer.
+async function eventually(ask) {
+  const deadline = Date.now() + 30_000
   for (;;) {
     const answer = await ask()
     if (answer || Date.now() > deadline) return answer
