@@ -17,12 +17,19 @@ table leaf_hue(species: Species) -> F64 {
   :weaver     => 138.0
 }
 
-// This takes thousands of shapes, so it's painted once and then copied into each frame.
+// This takes thousands of shapes, so it's painted once and then copied into each frame. A browser
+// that restarts its graphics hands the canvas back empty, and then it's painted again.
 pub fn paint(colony: Colony) -> HTMLCanvasElement {
   canvas = document.create_element("canvas")
   canvas.width = (width * pixels_per_unit).to_int_clamped()
   canvas.height = (height * pixels_per_unit).to_int_clamped()
-  pen = canvas.get_context("2d") else return canvas
+  paint_on(canvas, colony)
+  canvas.on_contextrestored(_ => paint_on(canvas, colony))
+  canvas
+}
+
+fn paint_on(canvas: HTMLCanvasElement, colony: Colony) {
+  pen = canvas.get_context("2d") else return
   pen.scale(pixels_per_unit, pixels_per_unit)
   pen.translate(width / 2.0, height / 2.0)
 
@@ -39,8 +46,6 @@ pub fn paint(colony: Colony) -> HTMLCanvasElement {
   for _ in 0..230 {
     paint_leaf(pen, edit rng, outside_clearing(edit rng, 1.09), leaf_hue(colony.species))
   }
-
-  canvas
 }
 
 fn anywhere(edit rng: Rng) -> Vector {

@@ -61,6 +61,10 @@ pub fn Show.advance(edit self, scene: Scene, size: Vector, seconds: F64, pointer
 
 pub fn Show.draw(self, pen: CanvasRenderingContext2D, pixel_ratio: F64) {
   (scale, center) = (@camera.zoom * pixel_ratio, @camera.size * (pixel_ratio / 2.0))
+
+  // The ground would cover the last frame, but the browser may have lost it.
+  pen.reset_transform()
+  pen.clear_rect(0, 0, pen.canvas.width, pen.canvas.height)
   pen.set_transform(scale, 0, 0, scale, center.x, center.y)
   pen.line_cap = :round
   pen.line_join = :round
