@@ -1,0 +1,114 @@
+#!/usr/bin/env node
+// Tabs through the page in windows of many shapes. As a page test, this takes seven minutes.
+import assert from "node:assert/strict"
+import test from "node:test"
+import { openColony } from "./helpers/chromium.mjs"
+import { answer, assembleSpokes, pickSign, sitExam } from "./helpers/player.mjs"
+
+// A phone either way up, both sides of each height at which a paper sticks or shrinks, and the
+// narrowest windows with two columns and with three.
+const windows = [
+  [360, 320], [360, 420], [390, 750], [844, 390], [932, 320], [932, 575], [932, 577],
+  [1220, 320], [1220, 420], [1220, 577], [1220, 770], [1920, 577],
+]
+
+// Runs in the page. Names the control that has the focus, if any of it is hidden.
+function hiddenControl() {
+  const control = document.querySelector("button:focus, input:focus")
+  if (!control) return null
+  const box = control.getBoundingClientRect()
+  const isSeen = [box.top + 1, box.bottom - 1].every(y => {
+    const front = document.elementFromPoint(box.x + box.width / 2, y)
+    return front && (control.contains(front) || front.contains(control))
+  })
+
+  const isWhole = isSeen && box.left >= 0 && box.right <= document.documentElement.clientWidth
+  return isWhole ? null : control.ariaLabel ?? control.closest("label, button").textContent
+}
+
+// Goes from the first control until the focus leaves <main>, and then back again.
+async function hiddenOnTheWay(tab) {
+  await tab.run(() => document.querySelector(".masthead button:last-child").focus())
+  const hidden = []
+  const press = async modifiers => {
+    const key = { type: "rawKeyDown", key: "Tab", windowsVirtualKeyCode: 9, modifiers }
+    await tab.send("Input.dispatchKeyEvent", key)
+    hidden.push(await tab.run(hiddenControl))
+  }
+
+  const isAtEnd = () => {
+    const last = [...document.querySelectorAll("main :is(button, :checked)")].at(-1)
+    return document.activeElement == last
+  }
+
+  const shift = 8
+  let presses = 0
+  for (; !await tab.run(isAtEnd); presses++) {
+    assert.ok(presses < 200, "Tab never gets to the last control")
+    await press(0)
+  }
+
+  for (; presses > 0; presses--) await press(shift)
+  return hidden.filter(it => it)
+}
+
+// Runs in the page. Scrolls just far enough to show the desk's end, if it moves with the page.
+function deskFollowsSand() {
+  const overhang = () => document.querySelector(".desk").getBoundingClientRect().bottom - innerHeight
+  scrollTo(0, 0)
+  scrollTo(0, overhang())
+  return overhang() < 1
+}
+
+async function expectInReach(tab) {
+  const faults = []
+  for (const [width, height] of windows) {
+    await tab.resize(width, height)
+    if (!await tab.run(deskFollowsSand)) faults.push(`${width} by ${height}: the desk is held back`)
+    const hidden = await hiddenOnTheWay(tab)
+    if (hidden.length > 0) faults.push(`${width} by ${height}: ${hidden.length} hidden, from ${hidden[0]}`)
+  }
+
+  assert.deepEqual(faults, [])
+}
+
+async function playThrough(test, hasTouch) {
+  const tab = await openColony(test, { width: 1280, height: 800 })
+  await tab.send("Emulation.setTouchEmulationEnabled", { enabled: hasTouch })
+
+  // Drawing the ants would take most of the time.
+  await tab.run(() => {
+    for (const name of ["fill", "stroke", "drawImage"]) CanvasRenderingContext2D.prototype[name] = () => {}
+  })
+
+  const check = stage => test.test(stage, () => expectInReach(tab))
+  await pickSign(tab, 1)
+  await tab.click("Give the tracing to n")
+  await pickSign(tab, 2)
+  await sitExam(tab)
+  await answer(tab, "pa")
+  await check("a verdict, with the theory's shapes")
+
+  // The desk and the theory are now at their tallest.
+  await tab.click("Vowel a")
+  await tab.click("hangs a ring beneath")
+  await tab.click("Split a into two effects")
+  for (let question = 1; question < 3; question++) {
+    await tab.click("Next word")
+    await answer(tab, "pa")
+  }
+
+  await tab.click("Next word")
+  await tab.click("Strokes as buttons")
+  await assembleSpokes(tab)
+  await check("the stroke buttons, with a split vowel")
+  await tab.click("Hand it in")
+  await tab.click("See your result")
+  await check("the result")
+}
+
+test("the desk follows the sand, and Tab shows each control whole", { concurrency: true }, test =>
+  Promise.all([
+    test.test("with a mouse", test => playThrough(test, false)),
+    test.test("on a touch screen", test => playThrough(test, true)),
+  ]))
