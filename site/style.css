@@ -50,8 +50,11 @@ main { display: grid; grid-template-columns: minmax(0, 1fr) 23rem; gap: 1rem; al
 .field, aside, .records { display: grid; grid-template-columns: minmax(0, 1fr); gap: 1rem }
 .field { container-type: inline-size; outline: none }
 
-/* The ants stay in sight while a long notebook is scrolled. */
-.field { position: sticky; top: 0.75rem }
+/* The ants stay in sight while a long notebook is scrolled, unless the window may be shorter than
+   the desk. If they don't both fit, they scroll until all of the desk is in view. */
+@media (min-height: 36rem) {
+  .field { position: sticky; top: min(0.75rem, 100dvh - var(--field-height)) }
+}
 
 /* A wide window has room for the theory beside the notebook, like the facing page. */
 @media (min-width: 76rem) {
@@ -75,8 +78,19 @@ main { display: grid; grid-template-columns: minmax(0, 1fr) 23rem; gap: 1rem; al
   #field, #notebook, #theory { scroll-margin-top: 0.4rem }
 }
 
-/* What has the focus isn't left under the tracing paper. */
-aside:has(.in-use) > :not(.in-use) :is(button, input) { scroll-margin-bottom: 9rem }
+/* The bar's buttons are taller on a touch screen. */
+@media (max-width: 58rem) and (pointer: coarse) {
+  :root { scroll-padding-bottom: 3.5rem }
+}
+
+/* What has the focus isn't left under the tracing paper, which is smaller in a short window. */
+aside:has(.in-use) > :not(.in-use) :is(button, input, [role="tabpanel"]) {
+  scroll-margin-bottom: var(--tracing-height, 10rem);
+}
+
+@media (max-height: 26rem) {
+  aside { --tracing-height: 6rem }
+}
 
 /* A notice lies over paper of its own color, and may quote a code that has no spaces. */
 .toast { border: 2px solid var(--primary); box-shadow: var(--lift) }

@@ -1,4 +1,5 @@
 // A game in which ants spell dictated words in a script of their own, and then set an exam on it.
+import browser
 import widgets/dialog
 import widgets/toasts
 import ./bookmarks { Bookmarks }
@@ -27,10 +28,7 @@ view Page() {
     <Masthead/>
     // The key starts everything afresh at each colony.
     <main key={game.colony.code()}>
-      <div class="field" id="field" role="group" aria-label="The ants and the desk" tabindex="-1">
-        <Clearing/>
-        <Desk/>
-      </div>
+      <Field/>
       <aside>
         <div class="records">
           <Corrections/>
@@ -62,6 +60,28 @@ view Masthead() {
   </header>
   if @shows_guide { <Guide on.close={@shows_guide = false}/> }
   if @shows_colonies { <Colonies on.close={@shows_colonies = false}/> }
+}
+
+// Where this sticks depends on its own height, which a style sheet can't measure.
+view Field() {
+  var height = 0
+
+  fn measure(field: HTMLElement) {
+    ResizeObserver(_ => @height = field.offset_height).observe(field)
+  }
+
+  <div
+    class="field"
+    id="field"
+    role="group"
+    aria-label="The ants and the desk"
+    tabindex="-1"
+    style.--field-height="{@height}px"
+    on.mount={measure(element)}
+  >
+    <Clearing/>
+    <Desk/>
+  </div>
 }
 
 view Desk() {

@@ -16,5 +16,5 @@
   background: var(--paper);
 }
 
-.theory :global(:is(button, input)) { scroll-margin-top: 3rem }
+.theory :global(:is(button, input, [role="tabpanel"])) { scroll-margin-top: 3rem }
 .counts { display: flex; gap: 0.5rem; font-size: 0.82rem; font-weight: 600 }

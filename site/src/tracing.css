@@ -7,9 +7,9 @@
 .tracing > div { display: grid; align-content: center; gap: 0.3rem }
 
 /* A long notebook would push the paper out of sight just when it's wanted. It comes last, so that
-   it sticks over the theory too. */
+   it sticks over the theory too, and over the theory's heading. */
 .tracing { order: 1 }
-.in-use { position: sticky; bottom: calc(var(--bar-height) + 0.5rem); z-index: 1 }
+.in-use { position: sticky; bottom: calc(var(--bar-height) + 0.5rem); z-index: 2 }
 
 .overlay { --sign-height: 6.6rem; padding: 0.2rem; border-radius: 0.4rem; background: white }
 .guide { stroke: #e2e4dc; stroke-width: 0.05 }
