@@ -61,6 +61,50 @@ test "an interrupted touch draws nothing, and two fingers aren't joined by a lin
   expect drafted(tab) == "left spoke; no strokes"
 }
 
+fn put_finger(tab: BrowserTab, finger: Int, x: F64, y: F64, slides: Bool = false) {
+  (across, down) = pixel(tab, x, y)
+  if slides {
+    tab.finger_move(css("canvas"), across, down, finger: finger)
+  } else {
+    tab.finger_down(css("canvas"), across, down, finger: finger)
+  }
+}
+
+fn with_one_spoke_on_a_phone() -> BrowserTab {
+  tab = at_last_question()
+  tab.resize(390, 750)
+  wait(1s)
+  put_finger(tab, 1, -1.4, -0.5)
+  tab.finger_up()
+  expect drafted(tab) == "top spoke; no strokes"
+  tab
+}
+
+test "spreading two fingers across the signs draws nothing" {
+  set_time_limit(120s)
+  tab = with_one_spoke_on_a_phone()
+  put_finger(tab, 1, -0.2, 0.0)
+  put_finger(tab, 2, 0.2, 0.0)
+  put_finger(tab, 2, 2.4, 0.0, slides: true)
+  put_finger(tab, 1, -1.4, 0.0, slides: true)
+  for finger in [1, 2] { tab.finger_up(finger: finger) }
+
+  expect drafted(tab) == "top spoke; no strokes"
+}
+
+test "two fingers that rest on strokes tap neither, whichever lifts first" {
+  set_time_limit(120s)
+  tab = with_one_spoke_on_a_phone()
+  put_finger(tab, 1, -1.4, -0.5)
+  put_finger(tab, 2, 1.4, -0.5)
+  for finger in each([1, 2], [2, 1]) { tab.finger_up(finger: finger) }
+
+  expect drafted(tab) == "top spoke; no strokes"
+  put_finger(tab, 1, -1.4, -0.5)
+  tab.finger_up()
+  expect drafted(tab) == "no strokes; no strokes"
+}
+
 test "the tools turn, flip and clear one sign, and leave its marks and its neighbor alone" {
   tab = at_last_question()
   tab.click("Strokes as buttons")
