@@ -35,14 +35,17 @@ function connect(browser) {
   return async (method, params = {}, sessionId) => {
     const id = ++sent
     browser.stdio[3].write(JSON.stringify({ id, method, params, sessionId }) + "\0")
-    const { result, error } = await new Promise(resolve => waiting.set(id, resolve))
+    const { result, error } = await Promise.race([
+      new Promise(resolve => waiting.set(id, resolve)),
+      sleep(120_000, { error: { message: "no answer in two minutes" } }, { ref: false }),
+    ])
     if (error) throw new Error(`${method}: ${error.message}`)
     return result
   }
 }
 
 // Opens wood-7 in a browser of its own, which is closed when the test ends.
-export async function openColony(test, { width, height, pixelRatio = 1, media = {} }) {
+export async function openColony(test, { width, height, pixelRatio = 1, isPhone = false, media = {} }) {
   const server = await serveSite()
   const profile = await mkdtemp(join(tmpdir(), "ants-"))
 
@@ -64,9 +67,10 @@ export async function openColony(test, { width, height, pixelRatio = 1, media = 
 
   const { targetId } = await send("Target.createTarget", { url: "about:blank" })
   const { sessionId } = await send("Target.attachToTarget", { targetId, flatten: true })
-  const tab = new Tab((method, params) => send(method, params, sessionId))
+  const tab = new Tab((method, params) => send(method, params, sessionId), isPhone)
   const features = Object.entries(media).map(([name, value]) => ({ name, value }))
   await tab.send("Emulation.setEmulatedMedia", { features })
+  await tab.send("Emulation.setTouchEmulationEnabled", { enabled: isPhone, maxTouchPoints: 5 })
   await tab.resize(width, height, pixelRatio)
   await tab.send("Page.navigate", { url: `http://127.0.0.1:${server.address().port}/?colony=wood-7` })
   await tab.find("canvas")
@@ -84,7 +88,7 @@ async function eventually(ask) {
 }
 
 class Tab {
-  constructor(send) { this.send = send }
+  constructor(send, isPhone) { Object.assign(this, { send, isPhone }) }
 
   // Runs a function in the page, where it sees nothing of this script but its arguments.
   async run(code, ...args) {
@@ -97,9 +101,11 @@ class Tab {
 
   nextFrame() { return this.run(() => new Promise(requestAnimationFrame)) }
 
-  resize(width, height, deviceScaleFactor = 1) {
-    const metrics = { width, height, deviceScaleFactor, mobile: false }
-    return this.send("Emulation.setDeviceMetricsOverride", metrics)
+  // Waits until the page has been drawn at its new size.
+  async resize(width, height, deviceScaleFactor = 1) {
+    const metrics = { width, height, deviceScaleFactor, mobile: this.isPhone }
+    await this.send("Emulation.setDeviceMetricsOverride", metrics)
+    for (let frame = 0; frame < 3; frame++) await this.nextFrame()
   }
 
   // Waits for an element that matches, and has this label if one is given. Scrolls to it, and
