@@ -16,7 +16,7 @@
 
 /* A finger on a draft can't scroll, so a draft never fills the window. It narrows too, or it would
    be wider than the painted ground. */
-.clearing :global(canvas.drafting) { max-height: 80svh; cursor: crosshair; touch-action: none }
+.clearing :global(canvas.drafting) { max-height: 80svh; cursor: crosshair; touch-action: pinch-zoom }
 .clearing.draft { width: min(100%, 220svh); margin-inline: auto }
 
 figcaption {

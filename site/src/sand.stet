@@ -12,10 +12,13 @@ pub view Sand(colony: Colony, scene: Scene, on.trace: Spot, on.tap: Spot) {
   var gesture: Gesture? = none
   var camera: Camera? = none
 
-  // Only the latest finger to touch the sand draws on it.
+  // The pointer that's making the gesture.
   var finger = 0
 
   fn perform(canvas: HTMLCanvasElement) {
+    // A touch starts just after its press, so this ends a gesture that the new finger began too.
+    window.on_touchstart(event => if event.touches.size > 1 { @gesture = none })
+
     pen = canvas.get_context("2d") else return
     var show = Show(colony)
     var last_frame = await Window.next_frame()
