@@ -60,34 +60,22 @@ function deskFollowsSand() {
   return overhang() < 1
 }
 
-async function expectInReach(tab) {
+// Returns what's out of reach at each stage of a visit.
+async function playThrough(tab) {
   const faults = []
-  for (const [width, height] of windows) {
-    await tab.resize(width, height)
-    if (!await tab.run(deskFollowsSand)) faults.push(`${width} by ${height}: the desk is held back`)
+  const check = async stage => {
+    if (!await tab.run(deskFollowsSand)) faults.push(`${stage}: the desk is held back`)
     const hidden = await hiddenOnTheWay(tab)
-    if (hidden.length > 0) faults.push(`${width} by ${height}: ${hidden.length} hidden, from ${hidden[0]}`)
+    if (hidden.length > 0) faults.push(`${stage}: ${hidden.length} hidden, from ${hidden[0]}`)
   }
 
-  assert.deepEqual(faults, [])
-}
-
-async function playThrough(test, hasTouch) {
-  const tab = await openColony(test, { width: 1280, height: 800 })
-  await tab.send("Emulation.setTouchEmulationEnabled", { enabled: hasTouch })
-
-  // Drawing the ants would take most of the time.
-  await tab.run(() => {
-    for (const name of ["fill", "stroke", "drawImage"]) CanvasRenderingContext2D.prototype[name] = () => {}
-  })
-
-  const check = stage => test.test(stage, () => expectInReach(tab))
+  await tab.stopDrawing()
   await pickSign(tab, 1)
   await tab.click("Give the tracing to n")
   await pickSign(tab, 2)
   await sitExam(tab)
   await answer(tab, "pa")
-  await check("a verdict, with the theory's shapes")
+  await check("a verdict")
 
   // The desk and the theory are now at their tallest.
   await tab.click("Vowel a")
@@ -101,14 +89,23 @@ async function playThrough(test, hasTouch) {
   await tab.click("Next word")
   await tab.click("Strokes as buttons")
   await assembleSpokes(tab)
-  await check("the stroke buttons, with a split vowel")
+  await check("the stroke buttons")
   await tab.click("Hand it in")
   await tab.click("See your result")
   await check("the result")
+  return faults
+}
+
+async function tryWindows(test, device) {
+  const tab = await openColony(test, { width: 1280, height: 800 })
+  for (const [width, height] of windows) {
+    await tab.startOver({ ...device, width, height })
+    await test.test(`${width} by ${height}`, async () => assert.deepEqual(await playThrough(tab), []))
+  }
 }
 
 test("the desk follows the sand, and Tab shows each control whole", { concurrency: true }, test =>
   Promise.all([
-    test.test("with a mouse", test => playThrough(test, false)),
-    test.test("on a touch screen", test => playThrough(test, true)),
+    test.test("with a mouse", test => tryWindows(test, {})),
+    test.test("on a touch screen", test => tryWindows(test, { isPhone: true })),
   ]))

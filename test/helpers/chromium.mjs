@@ -45,7 +45,7 @@ function connect(browser) {
 }
 
 // Opens wood-7 in a browser of its own, which is closed when the test ends.
-export async function openColony(test, { width, height, pixelRatio = 1, isPhone = false, media = {} }) {
+export async function openColony(test, device) {
   const server = await serveSite()
   const profile = await mkdtemp(join(tmpdir(), "ants-"))
 
@@ -67,13 +67,9 @@ export async function openColony(test, { width, height, pixelRatio = 1, isPhone 
 
   const { targetId } = await send("Target.createTarget", { url: "about:blank" })
   const { sessionId } = await send("Target.attachToTarget", { targetId, flatten: true })
-  const tab = new Tab((method, params) => send(method, params, sessionId), isPhone)
-  const features = Object.entries(media).map(([name, value]) => ({ name, value }))
-  await tab.send("Emulation.setEmulatedMedia", { features })
-  await tab.send("Emulation.setTouchEmulationEnabled", { enabled: isPhone, maxTouchPoints: 5 })
-  await tab.resize(width, height, pixelRatio)
-  await tab.send("Page.navigate", { url: `http://127.0.0.1:${server.address().port}/?colony=wood-7` })
-  await tab.find("canvas")
+  const origin = `http://127.0.0.1:${server.address().port}`
+  const tab = new Tab((method, params) => send(method, params, sessionId), origin)
+  await tab.startOver(device)
   return tab
 }
 
@@ -88,7 +84,23 @@ async function eventually(ask) {
 }
 
 class Tab {
-  constructor(send, isPhone) { Object.assign(this, { send, isPhone }) }
+  constructor(send, origin) { Object.assign(this, { send, origin }) }
+
+  // Begins a new visit on another device. The page isn't open while the window changes, since about
+  // one such resize in a thousand leaves headless Chromium's renderer asleep for good.
+  async startOver({ width, height, pixelRatio = 1, isPhone = false, media = {} }) {
+    await this.send("Page.navigate", { url: "about:blank" })
+    const commands = {
+      "Storage.clearDataForOrigin": { origin: this.origin, storageTypes: "local_storage" },
+      "Emulation.setDeviceMetricsOverride": { width, height, deviceScaleFactor: pixelRatio, mobile: isPhone },
+      "Emulation.setTouchEmulationEnabled": { enabled: isPhone, maxTouchPoints: 5 },
+      "Emulation.setEmulatedMedia": { features: Object.entries(media).map(([name, value]) => ({ name, value })) },
+      "Page.navigate": { url: `${this.origin}/?colony=wood-7` },
+    }
+
+    for (const [method, params] of Object.entries(commands)) await this.send(method, params)
+    await this.find("canvas")
+  }
 
   // Runs a function in the page, where it sees nothing of this script but its arguments.
   async run(code, ...args) {
@@ -101,11 +113,11 @@ class Tab {
 
   nextFrame() { return this.run(() => new Promise(requestAnimationFrame)) }
 
-  // Waits until the page has been drawn at its new size.
-  async resize(width, height, deviceScaleFactor = 1) {
-    const metrics = { width, height, deviceScaleFactor, mobile: this.isPhone }
-    await this.send("Emulation.setDeviceMetricsOverride", metrics)
-    for (let frame = 0; frame < 3; frame++) await this.nextFrame()
+  // For a test that doesn't look at the sand, and would spend most of its time on it.
+  stopDrawing() {
+    return this.run(() => {
+      for (const name of ["fill", "stroke", "drawImage"]) CanvasRenderingContext2D.prototype[name] = () => {}
+    })
   }
 
   // Waits for an element that matches, and has this label if one is given. Scrolls to it, and
@@ -115,7 +127,7 @@ class Tab {
       const element = [...document.querySelectorAll(selector)].find(it =>
         !it.disabled && (!label || (it.ariaLabel ?? it.textContent.trim()) == label))
       if (!element) return null
-      element.scrollIntoView({ block: "center" })
+      element.scrollIntoView({ block: "nearest" })
       const box = element.getBoundingClientRect()
       return { x: box.x + box.width / 2, y: box.y + box.height / 2 }
     }, selector, label))
