@@ -88,7 +88,7 @@ class Tab {
 
   // Begins a new visit on another device. The page isn't open while the window changes, since about
   // one such resize in a thousand leaves headless Chromium's renderer asleep for good.
-  async startOver({ width, height, pixelRatio = 1, isPhone = false, media = {} }) {
+  async startOver({ width, height, pixelRatio = 1, isPhone = false, fontSize = 16, media = {} }) {
     await this.send("Page.navigate", { url: "about:blank" })
     const commands = {
       "Storage.clearDataForOrigin": { origin: this.origin, storageTypes: "local_storage" },
@@ -100,6 +100,8 @@ class Tab {
 
     for (const [method, params] of Object.entries(commands)) await this.send(method, params)
     await this.find("canvas")
+    await this.send("Page.setFontSizes", { fontSizes: { standard: fontSize } })
+    await this.nextFrame()
   }
 
   // Runs a function in the page, where it sees nothing of this script but its arguments.
@@ -129,7 +131,8 @@ class Tab {
       if (!element) return null
       element.scrollIntoView({ block: "nearest" })
       const box = element.getBoundingClientRect()
-      return { x: box.x + box.width / 2, y: box.y + box.height / 2 }
+      const { offsetLeft, offsetTop } = visualViewport
+      return { x: box.x + box.width / 2 - offsetLeft, y: box.y + box.height / 2 - offsetTop }
     }, selector, label))
     if (!point) throw new Error(`found no ${label ?? selector}`)
     return point
