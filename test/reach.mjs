@@ -96,9 +96,12 @@ async function playThrough(tab) {
   return faults
 }
 
-async function tryWindows(test, device) {
+// With large type these are as cramped as a window gets, since the page's sizes are in rems.
+const largeTypeWindows = [[360, 320], [360, 490], [360, 740], [510, 390], [510, 630], [932, 320], [1400, 870]]
+
+async function tryWindows(test, device, sizes) {
   const tab = await openColony(test, { width: 1280, height: 800 })
-  for (const [width, height] of windows) {
+  for (const [width, height] of sizes) {
     await tab.startOver({ ...device, width, height })
     await test.test(`${width} by ${height}`, async () => assert.deepEqual(await playThrough(tab), []))
   }
@@ -106,6 +109,7 @@ async function tryWindows(test, device) {
 
 test("the desk follows the sand, and Tab shows each control whole", { concurrency: true }, test =>
   Promise.all([
-    test.test("with a mouse", test => tryWindows(test, {})),
-    test.test("on a touch screen", test => tryWindows(test, { isPhone: true })),
+    test.test("with a mouse", test => tryWindows(test, {}, windows)),
+    test.test("on a touch screen", test => tryWindows(test, { isPhone: true }, windows)),
+    test.test("with large type", test => tryWindows(test, { isPhone: true, fontSize: 24 }, largeTypeWindows)),
   ]))
