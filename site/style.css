@@ -83,13 +83,9 @@ main { display: grid; grid-template-columns: minmax(0, 1fr) 23rem; gap: 1rem; al
   :root { scroll-padding-bottom: 3.5rem }
 }
 
-/* What has the focus isn't left under the tracing paper, which is smaller in a short window. */
+/* What has the focus isn't left under the tracing paper. tracing.css says how much that covers. */
 aside:has(.in-use) > :not(.in-use) :is(button, input, [role="tabpanel"]) {
-  scroll-margin-bottom: var(--tracing-height, 10rem);
-}
-
-@media (max-height: 26rem) {
-  aside { --tracing-height: 6rem }
+  scroll-margin-bottom: var(--tracing-height);
 }
 
 /* A notice lies over paper of its own color, and may quote a code that has no spaces. */
@@ -130,6 +126,12 @@ aside:has(.in-use) > :not(.in-use) :is(button, input, [role="tabpanel"]) {
   .masthead { column-gap: 0.4rem }
   .masthead button { padding-inline: 0.5rem; font-size: 0.8rem }
   .desk > header:has(button) h2 { width: 100% }
+}
+
+/* Large type leaves a phone as little as 15rem across. The views' own sheets adapt at this width. */
+@media (max-width: 21rem) {
+  .paper { padding-inline: 0.7rem }
+  .paper > header > button { max-width: 100%; white-space: normal }
 }
 
 .inked {

@@ -97,7 +97,9 @@ async function playThrough(tab) {
 }
 
 // With large type these are as cramped as a window gets, since the page's sizes are in rems.
-const largeTypeWindows = [[360, 320], [360, 490], [360, 740], [510, 390], [510, 630], [932, 320], [1400, 870]]
+const largeTypeWindows = [
+  [360, 320], [360, 490], [360, 530], [360, 740], [510, 390], [510, 435], [510, 630], [932, 320], [1400, 870],
+]
 
 async function tryWindows(test, device, sizes) {
   const tab = await openColony(test, { width: 1280, height: 800 })

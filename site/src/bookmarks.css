@@ -19,3 +19,7 @@
   button { flex: 1; height: 2.4rem; background: rgb(255 255 255 / 0.14); color: var(--paper) }
   button:hover { background: rgb(255 255 255 / 0.24) }
 }
+
+@media (max-width: 21rem) {
+  button { flex: auto; padding-inline: 0 }
+}

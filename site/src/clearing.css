@@ -36,10 +36,10 @@ figcaption {
 @media (max-width: 34rem) {
   .clearing :global(canvas) { height: 72cqw }
   .clearing :global(canvas.drafting) { height: 95cqw }
-  figcaption { font-size: 1.05rem }
+  figcaption { font-size: min(1.05rem, 18px) }
 }
 
-/* A larger caption would cover the tips of a small draft's accents. */
+/* A larger caption would cover the tips of a small draft's accents, here and on a narrow phone. */
 @media (max-height: 26rem) {
-  figcaption { font-size: 1.05rem }
+  figcaption { font-size: min(1.05rem, 18px) }
 }

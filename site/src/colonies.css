@@ -1,5 +1,5 @@
 .colonies { width: 40rem }
-.choices { display: grid; grid-template-columns: repeat(auto-fit, minmax(14rem, 1fr)); gap: 0.6rem }
+.choices { display: grid; grid-template-columns: repeat(auto-fit, minmax(min(14rem, 100%), 1fr)); gap: 0.6rem }
 
 .species {
   display: grid;
@@ -27,3 +27,7 @@
 .advice { margin-top: 1rem }
 .past .badge { margin-left: auto }
 .species:hover, .past:hover { background: var(--accent) }
+
+@media (max-width: 21rem) {
+  .past { flex-wrap: wrap; justify-content: start; row-gap: 0 }
+}

@@ -36,6 +36,11 @@
 .turn { --sign-height: 1.4rem; stroke-width: 0.24 }
 .stand-in { stroke: #b9a67c; stroke-width: 0.1 }
 
+@media (max-width: 21rem) {
+  .choices { flex-wrap: wrap }
+  .choices > small { flex-basis: 100% }
+}
+
 @media (forced-colors: active) {
   .choice input:checked { border: 2px solid }
   button[aria-pressed="true"] { background: Highlight; box-shadow: none }

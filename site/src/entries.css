@@ -23,3 +23,7 @@ fieldset label { display: flex; align-items: center; gap: 0.5rem; min-height: 2.
 .slot small { font: italic 0.8rem var(--font-heading) }
 .slot[aria-disabled="false"] { border-style: solid; background: var(--secondary); cursor: pointer }
 .slot[aria-disabled="false"]:hover { background: var(--accent) }
+
+@media (max-width: 21rem) {
+  .shapes { grid-template-columns: repeat(4, minmax(0, 1fr)) }
+}

@@ -13,3 +13,7 @@ h2 { outline: none }
 
 .sample { display: grid; align-content: start; justify-items: center; text-align: center }
 li { margin-block: 0.4rem }
+
+@media (max-width: 21rem) {
+  .samples { --sign-height: 3.4rem; display: grid; grid-template-columns: 1fr 1fr }
+}

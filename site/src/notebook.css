@@ -22,3 +22,8 @@ li.current { background: #f5e6bf }
 /* Each place is as wide as one of the ants' signs, so that a guess lies beneath its own. */
 .clashing { display: flex; gap: 0.3rem }
 .clashing > div { display: flex; width: calc(3.7rem * 2.8 / 4.8) }
+
+/* There's no room for four signs beside their word, so they go beneath it. */
+@media (max-width: 21rem) {
+  li { grid-template-columns: 1fr }
+}

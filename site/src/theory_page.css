@@ -18,3 +18,8 @@
 
 .theory :global(:is(button, input, [role="tabpanel"])) { scroll-margin-top: 3rem }
 .counts { display: flex; gap: 0.5rem; font-size: 0.82rem; font-weight: 600 }
+
+/* The counts may need a line of their own. */
+@media (max-width: 21rem) {
+  .theory :global(:is(button, input, [role="tabpanel"])) { scroll-margin-top: 4rem }
+}
