@@ -92,6 +92,13 @@ aside:has(.in-use) > :not(.in-use) :is(button, input, [role="tabpanel"]) {
 .toast { border: 2px solid var(--primary); box-shadow: var(--lift) }
 .toast > span { overflow-wrap: anywhere }
 
+/* The focus isn't left under a notice, which lies over the desk only if there's one column. */
+:where(.page:has(.toast)) aside :is(button, input) { scroll-margin-bottom: var(--notice-height, 8rem) }
+
+@media (max-width: 58rem) {
+  .page:has(.toast) .desk :is(button, input) { scroll-margin-bottom: var(--notice-height, 8rem) }
+}
+
 /* Sheets of paper, and what's written on them. */
 
 .paper {
@@ -130,6 +137,7 @@ aside:has(.in-use) > :not(.in-use) :is(button, input, [role="tabpanel"]) {
 
 /* Large type leaves a phone as little as 15rem across. The views' own sheets adapt at this width. */
 @media (max-width: 21rem) {
+  :root { --notice-height: 14rem }
   .paper { padding-inline: 0.7rem }
   .paper > header > button { max-width: 100%; white-space: normal }
 }

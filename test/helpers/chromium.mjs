@@ -44,7 +44,7 @@ function connect(browser) {
   }
 }
 
-// Opens wood-7 in a browser of its own, which is closed when the test ends.
+// Opens a colony in a browser of its own, which is closed when the test ends.
 export async function openColony(test, device) {
   const server = await serveSite()
   const profile = await mkdtemp(join(tmpdir(), "ants-"))
@@ -88,14 +88,14 @@ class Tab {
 
   // Begins a new visit on another device. The page isn't open while the window changes, since about
   // one such resize in a thousand leaves headless Chromium's renderer asleep for good.
-  async startOver({ width, height, pixelRatio = 1, isPhone = false, fontSize = 16, media = {} }) {
+  async startOver({ width, height, pixelRatio = 1, isPhone = false, fontSize = 16, media = {}, code = "wood-7" }) {
     await this.send("Page.navigate", { url: "about:blank" })
     const commands = {
       "Storage.clearDataForOrigin": { origin: this.origin, storageTypes: "local_storage" },
       "Emulation.setDeviceMetricsOverride": { width, height, deviceScaleFactor: pixelRatio, mobile: isPhone },
       "Emulation.setTouchEmulationEnabled": { enabled: isPhone, maxTouchPoints: 5 },
       "Emulation.setEmulatedMedia": { features: Object.entries(media).map(([name, value]) => ({ name, value })) },
-      "Page.navigate": { url: `${this.origin}/?colony=wood-7` },
+      "Page.navigate": { url: `${this.origin}/?colony=${code}` },
     }
 
     for (const [method, params] of Object.entries(commands)) await this.send(method, params)

@@ -18,7 +18,7 @@ function hiddenControl() {
 }
 
 // Goes from the first control in <main> to the last, and then back again.
-async function hiddenOnTheWay(tab) {
+export async function hiddenOnTheWay(tab) {
   await tab.run(() => document.querySelector(".masthead button:last-child").focus())
   const hidden = []
   const press = async modifiers => {
