@@ -6,6 +6,7 @@ It's a web page written in Stet, whose pages are experimental. It has only been 
 
     stet run --watch    # serves it at http://127.0.0.1:8080, and needs Node 22.15 or later
     stet test           # the page tests need Chromium
+    stet test --scripts # also runs test/, which drives Chromium from Node
     stet prove
     stet run slow/every_colony.stet    # tries every address, in about four minutes
     stet release        # writes the site to site/dist
@@ -39,13 +40,23 @@ Each visit has a panel, "Your theory", with the same choices at every colony. No
 - **Vowels.** Each has an effect, which is a turn and then a mark. Choosing just one of those for an unknown effect leaves the other as none. A vowel can be split, with one effect for *p*, *t* and *k* and another for the rest and the silent shape. Both halves begin with the effect that it had. Joined again, it keeps the effect for *p*, *t* and *k*, or the other if that one's unknown.
 - **Words.** Say which last vowels vanish after a consonant, and which way words run. At first none vanishes, and they run from left to right.
 
-Shapes and effects begin unknown, and can be made unknown again. Your chart has the 34 cells of the final one, so the silent shape shows in it only with a vowel. A cell is blank if its shape or its effect is unknown. Your signs are violet, with dashed shapes, on the tracing paper too. Picking one never lights up a sign of the ants', nor the other way round, since that would read an exam word for you.
+Shapes and effects begin unknown, and can be made unknown again. Your chart has the 34 cells of the final one, so the silent shape shows in it only with a vowel. A cell is blank if its shape or its effect is unknown. Your signs are violet, with dashed shapes, on the tracing paper too (but see "Windows, type and colors"). Picking one never lights up a sign of the ants', nor the other way round, since that would read an exam word for you.
 
 The theory spells the colony's name, each dictated word, and each exam word that has had its verdict. A word **clashes** if a sign that the theory can make differs from the ants' sign in that place, **fits** if it makes every sign and none differs, and is otherwise **open**. The panel counts them. Unless your chart is blank, the notebook says which each word is, and shows your sign beneath each one that clashes.
 
 You may change the theory all through the exam, up to pressing "See your result". A change counts as playing at that colony. With the result the theory is fixed, and marked by its signs: you're told how many cells were right, wrong and blank, and whether your direction and vanishing vowels were right, and each wrong sign is shown with the true one. If your chart is blank, the panel goes and the result says nothing of it. The exam's score is unaffected.
 
 In a wide window the theory lies beside the notebook, and in a narrower one beneath it. On a phone, a bar along the bottom leads to the question, the notebook or the theory.
+
+### Windows, type and colors
+
+- **In any window from 320 high,** the desk comes straight after the sand as you scroll, and a control that Tab reaches is wholly in view. Beside the notebook, the sand and the desk stay in sight if the window is at least 576 high, or 864 with 24-pixel type. If they don't both fit, the top of the sand scrolls away first.
+- **From 360 wide, with type up to 24 pixels,** every sign lies whole on its paper, and the page doesn't scroll sideways. A word's signs stay on one line, in order, and go beneath the word if there's no room beside it.
+- **In a dark or light contrast theme,** every inked sign has at least 4.5 to 1 against what it lies on, and guide lines are fainter than strokes. The ants' signs take the color of the text, and yours are still violet and dashed. The tracing paper stays white and a tracing is black, so there only its dashes say that it's yours.
+- **A pinch on a draft zooms the page.** From the moment that a second finger touches the page until all have lifted, nothing is drawn or rubbed out. Earlier strokes stay. One finger traces and taps, so a swipe there draws and doesn't scroll.
+- **If the browser restarts its graphics,** the sand is back within a few seconds, and nothing is lost.
+
+The notice of a mistyped address can still hide a control until it's dismissed, if the tracing paper is in use or the type is large and the window short. The panel under a theory's tabs takes the focus too, and may be taller than a short window.
 
 ## The rules that it keeps
 
@@ -114,11 +125,23 @@ The proofs are about the game's rules, and not about the page. These gaps apply 
 
 **The rules and hints that are shown are true.** This is only tested. A reader who follows the sentences has to arrive at the whole chart, whatever a hint says without "may" has to hold for each colony, and a linguist has to predict the exam's signs from five dictated words.
 
+**The sand shows only the present word or draft, you can make out every sign and see the control that you're about to use, and two fingers never change your draft.** None of this is proved. Each fix for it has a test, but plain `stet test` reaches only the desk in three short windows and two fingers on a draft. A page test can't force colors, restart the graphics, enlarge the type or see a zoom, so those are left to the scripts in test/, which the gate runs.
+
+| Script | What it checks, at wood-7 |
+|-|-|
+| contrast | Each sign's pixels against those beneath it, through a visit and in the dialogs, in Chromium's own dark and light contrast themes |
+| graphics | That the sand has the same pixels after the graphics process is crashed as it has without that |
+| reach, reach_large_type | The desk's place, and Tab in both directions, in twelve windows by mouse and by touch, and in nine with large type |
+| fingers | That a pinch zooms, and that random touches of up to three fingers leave the draft alone |
+| large_type | That the page and every sign fit after each move of a visit, at ten pairs of width and type size |
+
+No test reaches a real phone, a real GPU, or a contrast theme with colors of its own. Nor does one check the label of a pressed "Unknown" in a contrast theme, that the caption clears the signs with large type, or where Tab leaves the panel under a theory's tabs.
+
 The page tests play whole visits, and read words of one to four signs back from the canvas's pixels, on a wide screen and on a phone. They check that a draft leaves a finger room to scroll, in windows of many shapes. They find each syllable under its own marked sign, in both directions, by whether its letters rise or hang below the line. Which letters those are is checked only through the canvas's label. They play the theory by pointer and by keyboard, and check that its counts stay in view in windows of five shapes. The scenery, the queen and the petals aren't checked at all.
 
 ## The code
 
-It's all in site/src.
+It's all in site/src, apart from the scripts in test/ and slow/.
 
 | | |
 |-|-|
