@@ -93,10 +93,10 @@ aside:has(.in-use) > :not(.in-use) :is(button, input, [role="tabpanel"]) {
 .toast > span { overflow-wrap: anywhere }
 
 /* The focus isn't left under a notice, which lies over the desk only if there's one column. */
-:where(.page:has(.toast)) aside :is(button, input) { scroll-margin-bottom: var(--notice-height, 8rem) }
+:where(.page:has(.toast)) aside :is(button, input) { scroll-margin-bottom: 11rem }
 
 @media (max-width: 58rem) {
-  .page:has(.toast) .desk :is(button, input) { scroll-margin-bottom: var(--notice-height, 8rem) }
+  .page:has(.toast) .desk :is(button, input) { scroll-margin-bottom: 11rem }
 }
 
 /* Sheets of paper, and what's written on them. */
@@ -137,7 +137,8 @@ aside:has(.in-use) > :not(.in-use) :is(button, input, [role="tabpanel"]) {
 
 /* Large type leaves a phone as little as 15rem across. The views' own sheets adapt at this width. */
 @media (max-width: 21rem) {
-  :root { --notice-height: 14rem }
+  .toast { flex-wrap: wrap; justify-content: end }
+  .toast > span { flex-basis: 100% }
   .paper { padding-inline: 0.7rem }
   .paper > header > button { max-width: 100%; white-space: normal }
 }
