@@ -56,7 +56,7 @@ In a wide window the theory lies beside the notebook, and in a narrower one bene
 - **A pinch on a draft zooms the page.** From the moment that a second finger touches the page until all have lifted, nothing is drawn or rubbed out. Earlier strokes stay. One finger traces and taps, so a swipe there draws and doesn't scroll.
 - **If the browser restarts its graphics,** the sand is back within a few seconds, and nothing is lost.
 
-The notice of a mistyped address can still hide a control until it's dismissed, if the tracing paper is in use or the type is large and the window short. The panel under a theory's tabs takes the focus too, and may be taller than a short window.
+The notice of a mistyped address can still hide a control until it's dismissed, if the tracing paper is in use or the type is large and the window short, and it overlaps the phone's bar at the very end of the page. The panel under a theory's tabs takes the focus too, and may be taller than a short window.
 
 ## The rules that it keeps
 
@@ -131,11 +131,11 @@ The proofs are about the game's rules, and not about the page. These gaps apply 
 |-|-|
 | contrast | Each sign's pixels against those beneath it, through a visit and in the dialogs, in Chromium's own dark and light contrast themes |
 | graphics | That the sand has the same pixels after the graphics process is crashed as it has without that |
-| reach, reach_large_type | The desk's place, and Tab in both directions, in twelve windows by mouse and by touch, and in nine with large type |
+| reach, reach_large_type | The desk's place, and Tab in both directions, in twelve windows by mouse and by touch, in nine with large type, and in four with a notice showing |
 | fingers | That a pinch zooms, and that random touches of up to three fingers leave the draft alone |
 | large_type | That the page and every sign fit after each move of a visit, at ten pairs of width and type size |
 
-No test reaches a real phone, a real GPU, or a contrast theme with colors of its own. Nor does one check the label of a pressed "Unknown" in a contrast theme, that the caption clears the signs with large type, or where Tab leaves the panel under a theory's tabs.
+No test reaches a real phone, a real GPU, or a contrast theme with colors of its own. Nor does one check that the sand stays in sight beside a long notebook, the label of a pressed "Unknown" in a contrast theme, that the caption clears the signs with large type, or where Tab leaves the panel under a theory's tabs.
 
 The page tests play whole visits, and read words of one to four signs back from the canvas's pixels, on a wide screen and on a phone. They check that a draft leaves a finger room to scroll, in windows of many shapes. They find each syllable under its own marked sign, in both directions, by whether its letters rise or hang below the line. Which letters those are is checked only through the canvas's label. They play the theory by pointer and by keyboard, and check that its counts stay in view in windows of five shapes. The scenery, the queen and the petals aren't checked at all.
 
