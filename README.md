@@ -125,7 +125,7 @@ The proofs are about the game's rules, and not about the page. These gaps apply 
 
 **The rules and hints that are shown are true.** This is only tested. A reader who follows the sentences has to arrive at the whole chart, whatever a hint says without "may" has to hold for each colony, and a linguist has to predict the exam's signs from five dictated words.
 
-**The sand shows only the present word or draft, you can make out every sign and see the control that you're about to use, and two fingers never change your draft.** None of this is proved. Each fix for it has a test, but plain `stet test` reaches only the desk in three short windows and two fingers on a draft. A page test can't force colors, restart the graphics, enlarge the type or see a zoom, so those are left to the scripts in test/, which the gate runs.
+**The sand shows only the present word or draft, you can make out every sign and see the control that you're about to use, and two fingers never change your draft.** None of this is proved. Each fix for it has a test, but plain `stet test` reaches only the desk in five windows and two fingers on a draft. A page test can't force colors, restart the graphics, enlarge the type or see a zoom, so those are left to the scripts in test/, which the gate runs.
 
 | Script | What it checks, at wood-7 |
 |-|-|
@@ -135,7 +135,7 @@ The proofs are about the game's rules, and not about the page. These gaps apply 
 | fingers | That a pinch zooms, and that random touches of up to three fingers leave the draft alone |
 | large_type | That the page and every sign fit after each move of a visit, at ten pairs of width and type size |
 
-No test reaches a real phone, a real GPU, or a contrast theme with colors of its own. Nor does one check that the sand stays in sight beside a long notebook, the label of a pressed "Unknown" in a contrast theme, that the caption clears the signs with large type, or where Tab leaves the panel under a theory's tabs.
+No test reaches a real phone, a real GPU, or a contrast theme with colors of its own. Nor does one check the label of a pressed "Unknown" in a contrast theme, that the caption clears the signs with large type, or where Tab leaves the panel under a theory's tabs.
 
 The page tests play whole visits, and read words of one to four signs back from the canvas's pixels, on a wide screen and on a phone. They check that a draft leaves a finger room to scroll, in windows of many shapes. They find each syllable under its own marked sign, in both directions, by whether its letters rise or hang below the line. Which letters those are is checked only through the canvas's label. They play the theory by pointer and by keyboard, and check that its counts stay in view in windows of five shapes. The scenery, the queen and the petals aren't checked at all.
 

@@ -56,3 +56,16 @@ test "at 1093 by 500, a verdict's field and each of its keys are in view when Ta
   tab.press("tab")
   expect tab.is_focused("Rub out the last sound") and is_in_window(tab, css(":focus"), 500)
 }
+
+test "in a taller window, the desk stays in sight beside the papers, and the sand too if it fits" {
+  set_time_limit(120s)
+  (height, has_room) = each((800, true), (580, false))
+  tab = open_colony("wood-7")
+  tab.resize(1200, height)
+  sit_exam(tab)
+  answer(tab, "tosu")
+  scroll_down(tab, 10_000.0)
+  expect not is_in_window(tab, css("#notebook"), height)
+  expect is_in_window(tab, css(".desk"), height)
+  expect is_in_window(tab, css("canvas"), height) == has_room
+}
