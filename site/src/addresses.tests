@@ -2,9 +2,11 @@
 // saved visits are replayed. The answers here were recorded from the page as it was first built. If
 // one fails, undo the change to the generator, and don't record a new answer.
 import fnv
-import test_tabs { css, open_blank_tab }
+import json
+import test_tabs { css, in_row, open_blank_tab }
 import ./colony { Colony, Species }
-import ./player { dictate, noted, open_colony }
+import ./journal { Journal }
+import ./player { dictate, fit_of, noted, open_colony }
 import ./script { Script }
 import ./sounds { Consonant, Syllable, Vowel, letters, parse }
 import ./visit { Move, Visit }
@@ -117,6 +119,39 @@ test "a visit that was saved by the first version keeps its words and its marks"
   expect tab.texts(css(".mark")) == ["✓", "✗", "✓", "✓"]
   expect tab.texts(css(".corrections p")) == ["Word 2 was “pumoka”", "You read “a”"]
   expect tab.count(css(".theory, .fit")) == 0
+}
+
+// This was saved before a theory and a colony had one type for a vowel's effect.
+const saved_theory = `{"records":[{"colony":{"species":"weaver","number":2},"moves":[`
+  + `{"dictate":[{"consonant":"p"},{"consonant":"m"}]},`
+  + `{"dictate":[{"consonant":"p"},{"vowel":"u"},{"consonant":"m"},{"vowel":"u"}]}],`
+  + `"theory":{"shapes":[{"bits":593985},null,null,{"bits":393478},null,null,null],`
+  + `"vowels":[{"whole":null},{"whole":null},{"whole":null},`
+  + `{"split":[{"turn":"clockwise"},{"mark":"peak"}]}],`
+  + `"vanishing":["a"],"direction":"right_to_left"}}]}`
+
+test "a saved theory is written back in the form that it had" {
+  expect json.encode(json.decode<Journal>(saved_theory)) == saved_theory
+}
+
+test "a saved theory opens with its shapes, its split vowel and its word rules" with test_tabs {
+  tab = open_blank_tab()
+  tab.set_frame_rate(10)
+  tab.store(:local, "journal", saved_theory)
+  tab.visit("/?colony=weaver-2")
+  expect ["ma·ni·ko", "p·m", "pu·mu"].map(word => fit_of(tab, word)) == ["open", "fits", "fits"]
+  tab.click("Vowel u")
+  expect tab.is_checked("Split u into two effects")
+  for (half, turn, mark) in [
+    ("For p, t and k", "turns the shape a quarter clockwise", "no mark"),
+    ("For m, n, s and silent", "no turn", "sets a peak above"),
+  ] {
+    expect tab.is_checked(in_row(half, turn)) and tab.is_checked(in_row(half, mark))
+  }
+
+  tab.click("Words")
+  expect tab.is_checked("A last a vanishes") and tab.is_checked("right to left")
+  expect tab.count(css(".theory input:checked")) == 2
 }
 
 // The paper after each of its last three words has been dictated at the first verdict. These

@@ -1,5 +1,5 @@
 import test_tabs { BrowserTab, css, open_blank_tab, wait }
-import ./player { answer, enter_hasty_theory, open_colony, sit_exam }
+import ./player { answer, enter_hasty_theory, finish, open_colony, sit_exam }
 
 with test_tabs
 
@@ -61,4 +61,16 @@ test "the bar is only for a window in which the papers are in one column" {
   expect not tab.is_visible(css(".bookmarks"))
   tab.resize(900, 700)
   expect tab.is_visible(css(".bookmarks"))
+}
+
+test "the bar stops offering the theory when the result takes a blank one away" {
+  set_time_limit(120s)
+  tab = open_colony("wood-7")
+  tab.resize(390, 750)
+  expect tab.texts(css(".bookmarks button")) == ["Ants", "Notebook", "Theory"]
+  finish(tab, ["tosu", "pa", "pa"])
+  expect tab.texts(css(".score"))
+    == ["1 of 4. The queen thanks you for coming. It takes three to pass."]
+  expect tab.is_visible("Next colony: Wood ants")
+  expect tab.texts(css(".bookmarks button")) == ["Ants", "Notebook"]
 }

@@ -1,4 +1,4 @@
-import test_tabs { css, open_tab }
+import test_tabs { BrowserTab, css, open_tab }
 import ./player {
   answer, assemble, dictate, finish, miss_moves, noted, open_colony, read_all, sit_exam,
 }
@@ -138,4 +138,25 @@ test "the game can be played when nothing can be saved" {
   tab.click("Strokes as buttons")
   assemble(tab, "Left sign", "top spoke, left roof")
   expect tab.name_of(css("canvas")) == "Ants forming signs: top spoke, left roof; no strokes"
+}
+
+fn listed_names(tab: BrowserTab) -> Text { tab.texts(css(".past .name")).join(" ") }
+
+test "the eight colonies last played are listed, and opening an older one isn't playing" {
+  set_time_limit(180s)
+  tab = open_colony("wood-1")
+  for number in 1..=9 {
+    tab.visit("/?colony=wood-{number}")
+    dictate(tab, "pa")
+  }
+
+  tab.visit("/?colony=wood-1")
+  expect tab.texts(css(".notebook .word")) == ["to·pa·mu", "pa"]
+  tab.click("Other colonies")
+  expect listed_names(tab) == "minuko pisumo natuki mokasu kotisu kanosu kunipa sakipu"
+  tab.click("Stay here")
+  dictate(tab, "pi")
+  tab.click("Other colonies")
+  expect listed_names(tab) == "topamu minuko pisumo natuki mokasu kotisu kanosu kunipa"
+  expect tab.texts(css(".past .badge"))[..2] == ["4 words left", "5 words left"]
 }

@@ -110,3 +110,25 @@ test "the notebook inks a sign where its strokes lie" {
   lines = "M-1.000 -1.000L0.000 -1.000M0.000 -1.000L1.000 -1.000M1.000 -1.000L1.000 0.000"
   expect tab.attribute(css(".traceable:first-child path"), "d") == "{curve}{lines}"
 }
+
+test "the advice changes after the first word, which may have capitals, dots and spaces" {
+  tab = open_colony("wood-007")
+  expect tab.texts(css(".desk .advice"))
+    == ["The ants have spelled their colony’s name. Try papipo, and watch what the vowels do."]
+  dictate(tab, "PA.MI so")
+  expect tab.texts(css(".dictated .word")) == ["na·tu·ki", "pa·mi·so"]
+  expect tab.texts(css(".patience")) == ["5 words left"] and tab.count(css(".unheard")) == 0
+  expect tab.texts(css(".desk .advice"))
+    == ["Choose words that test a guess. A dot marks each sound that you’ve yet to try."]
+}
+
+test "with every sound tried, the exam's dialog lists none, and Escape leaves the exam unbegun" {
+  tab = open_colony("wood-7")
+  dictate(tab, "PA.MI so")
+  tab.click("Sit the exam")
+  expect tab.texts(css("dialog"))
+    == ["Sit the exam now? Leftover words can be spent between questions. Not yet Begin"]
+  tab.press("escape")
+  expect not tab.is_visible("Sit the exam now?") and tab.is_visible("Dictate a made-up word")
+  expect tab.texts(css(".patience")) == ["5 words left"]
+}

@@ -111,3 +111,9 @@ test "a long code is quoted in part and as plain text, and the notice is all in 
     expect 0.0 <= box.y and box.y + box.height <= F64(height)
   }
 }
+
+test "a code's number is read as a number, and its leading zeros get no notice" {
+  tab = open_colony("wood-007")
+  expect whereabouts(tab) == ["Wood ants of natuki", "6 words left"]
+  expect tab.address() == "/?colony=wood-7" and notices(tab).is_empty()
+}

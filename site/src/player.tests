@@ -1,6 +1,8 @@
 // What the page tests share.
 import test_tabs { BrowserTab, css, in_row, open_blank_tab, wait }
+import ./colony { Colony }
 import ./signs { Sign }
+import ./sounds { parse }
 import ./strokes { Stroke }
 import ./vector { Vector }
 
@@ -56,6 +58,18 @@ fn footing(stroke: Stroke, fraction: F64) -> List<Vector> {
 // An ant is far darker than the sand.
 fn is_ant(tab: BrowserTab, pixel: Vector) -> Bool {
   tab.color_at(css("canvas"), pixel.x, pixel.y).g < 120
+}
+
+// The sand's caption, and any letters that are painted under its signs.
+pub fn on_sand(tab: BrowserTab) -> Text {
+  (_, painted) = tab.name_of(css("canvas")).cut_text(". From the left, they say")
+  tab.texts(css("figcaption")).join("") + (painted else "")
+}
+
+// The strokes of each sign that a colony writes for a word, from left to right.
+pub fn spelled(code: Str, word: Str) -> List<Text> {
+  script = Colony.from_code(code)?.script() else panic("no colony is at {code}")
+  script.spell(parse(word)).map(sign => sign.description())
 }
 
 pub fn sit_exam(tab: BrowserTab) {

@@ -1,5 +1,7 @@
 import test_tabs { css }
-import ./player { assemble, dictate, finish, open_colony, read_all }
+import ./player {
+  assemble, dictate, finish, on_sand, open_colony, read_all, signs_on_sand, spelled,
+}
 
 with test_tabs
 
@@ -76,4 +78,17 @@ test "two right answers lead to another colony of the same species" {
   finish(tab, ["tosu", "pumoka", "a"])
   tab.click("Next colony: Wood ants")
   expect tab.address().starts_with("/?colony=wood-") and tab.is_visible("Sit the exam")
+}
+
+test "after the result, the sand shows any word without its letters, until a reload" {
+  set_time_limit(120s)
+  tab = open_colony("wood-7")
+  tab.resize(390, 750, pixel_ratio: 2.0)
+  finish(tab, ["tosu", "pa", "pa"])
+  tab.click("pu·mo·ka")
+  expect on_sand(tab) == "pu·mo·ka" and signs_on_sand(tab, 3) == spelled("wood-7", "pumoka")
+  dictate(tab, "mapo")
+  expect on_sand(tab) == "ma·po" and signs_on_sand(tab, 2) == spelled("wood-7", "mapo")
+  tab.reload()
+  expect on_sand(tab) == "na·tu·ki" and tab.texts(css(".score"))[0].starts_with("1 of 4.")
 }

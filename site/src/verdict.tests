@@ -1,9 +1,8 @@
 // What a player can do at a verdict.
 import test_tabs { BrowserTab, css }
-import ./colony { Colony }
 import ./player {
-  answer, counts, dictate, fit_of, give, hand_in_spokes, miss_moves, noted, open_colony, set_effect,
-  signs_on_sand, sit_exam,
+  answer, counts, dictate, fit_of, give, hand_in_spokes, miss_moves, noted, on_sand, open_colony,
+  set_effect, signs_on_sand, sit_exam, spelled,
 }
 import ./sounds { dotted, parse }
 
@@ -19,23 +18,12 @@ fn at_first_verdict(reading: Str) -> BrowserTab {
 
 fn verdict(tab: BrowserTab) -> List<Text> { tab.texts(css(".desk h2, #verdict p")) }
 
-// The sand's caption, and any letters that are painted under its signs.
-fn on_sand(tab: BrowserTab) -> Text {
-  (_, painted) = tab.name_of(css("canvas")).cut_text(". From the left, they say")
-  tab.texts(css("figcaption")).join("") + (painted else "")
-}
-
 // What the desk says of the words left, and whether it takes any.
 fn offer(tab: BrowserTab) -> (Text, Bool) {
   (tab.texts(css(".patience")).join(""), tab.is_visible("Your word") or tab.is_visible("Dictate"))
 }
 
 fn dictated(tab: BrowserTab) -> List<Text> { tab.texts(css(".dictated .word")) }
-
-fn spelled(code: Str, word: Str) -> List<Text> {
-  script = Colony.from_code(code)?.script() else panic("no colony is at {code}")
-  script.spell(parse(word)).map(sign => sign.description())
-}
 
 test "any word in the notebook can be picked between questions, and the verdict keeps to its own" {
   set_time_limit(120s)
