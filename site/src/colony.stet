@@ -2,9 +2,10 @@
 import random { Rng }
 import unicode
 import ./bodies
-import ./habits { Effect, Habits, Mark, Pose, VowelHabit }
+import ./habits { Habits }
 import ./script { Script }
 import ./sounds { Consonant, Sound, Vowel, Word }
+import ./vowels { Effect, Mark, Turn, VowelRule }
 
 // These run from the easiest to the hardest. Patience is how many words a colony will spell.
 pub table Species | title: Str    | patience: Int {
@@ -47,7 +48,7 @@ pub fn Colony.name(self) -> Word {
 }
 
 pub fn Colony.script(self) -> Script {
-  @habits().script() else panic("bodies stand apart in every pose, and no effect is used twice")
+  @habits().script() else panic("bodies stand apart however they lie, and no effect is used twice")
 }
 
 pub fn Colony.habits(self) -> Habits {
@@ -60,32 +61,44 @@ pub fn Colony.habits(self) -> Habits {
   Habits {
     bodies: shapes[1..],
     vowels,
-    carrier: shapes[0],
+    silent_shape: shapes[0],
     vanishing,
     direction: if is_reversed { :right_to_left } else { :left_to_right },
   }
 }
 
-fn invent_vowels(edit rng: Rng, species: Species) -> List<VowelHabit> {
+fn invent_vowels(edit rng: Rng, species: Species) -> List<VowelRule<Effect>> {
   can_flip = species is :leafcutter | :weaver
-  poses = shuffled(edit rng, Pose.all.filter(pose => can_flip or pose != :flipped))
+  turns = shuffled(edit rng, Turn.all.filter(turn => can_flip or turn != :flipped))
   marks = shuffled(edit rng, Mark.all)
-  habits: List<VowelHabit> = match species {
-    :garden => alike([:pose(poses[0]), :mark(marks[0]), :mark(marks[1]), :mark(marks[2])])
-    :wood => alike([:pose(poses[0]), :pose(poses[1]), :mark(marks[0]), :mark(marks[1])])
-    :leafcutter =>
-      alike([:pose(poses[0]), :pose(poses[1]), :mark(marks[0]), :both(poses[2], marks[1])])
-    :weaver => alike([:pose(poses[0]), :both(poses[1], marks[0])]) + [
-      VowelHabit { after_stops: :pose(poses[2]), otherwise: :mark(marks[1]) },
-      VowelHabit { after_stops: :mark(marks[2]), otherwise: :pose(poses[3]) },
+  rules: List<VowelRule<Effect>> = match species {
+    :garden => [
+      :whole(Effect { turn: turns[0] }),
+      :whole(Effect { mark: marks[0] }),
+      :whole(Effect { mark: marks[1] }),
+      :whole(Effect { mark: marks[2] }),
+    ]
+    :wood => [
+      :whole(Effect { turn: turns[0] }),
+      :whole(Effect { turn: turns[1] }),
+      :whole(Effect { mark: marks[0] }),
+      :whole(Effect { mark: marks[1] }),
+    ]
+    :leafcutter => [
+      :whole(Effect { turn: turns[0] }),
+      :whole(Effect { turn: turns[1] }),
+      :whole(Effect { mark: marks[0] }),
+      :whole(Effect { turn: turns[2], mark: marks[1] }),
+    ]
+    :weaver => [
+      :whole(Effect { turn: turns[0] }),
+      :whole(Effect { turn: turns[1], mark: marks[0] }),
+      :split(Effect { turn: turns[2] }, Effect { mark: marks[1] }),
+      :split(Effect { mark: marks[2] }, Effect { turn: turns[3] }),
     ]
   }
 
-  shuffled(edit rng, habits)
-}
-
-fn alike(effects: [Effect]) -> List<VowelHabit> {
-  effects.map(effect => VowelHabit { after_stops: effect, otherwise: effect })
+  shuffled(edit rng, rules)
 }
 
 fn shuffled<T>(edit rng: Rng, take items: List<T>) -> List<T> {

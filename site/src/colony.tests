@@ -69,7 +69,7 @@ test "every colony gets a script, which writes as its habits say" (
 test "no turn or flip makes one shape look like another, or like itself" (colony: Colony) {
   habits = colony.habits()
   var seen = Set<Text>()
-  for body in habits.bodies + [habits.carrier] {
+  for body in habits.bodies + [habits.silent_shape] {
     for quarters in 0..4 {
       seen.add(body.turned(quarters: quarters).description())
       seen.add(body.flipped().turned(quarters: quarters).description())
@@ -81,12 +81,14 @@ test "no turn or flip makes one shape look like another, or like itself" (colony
 
 test "each species has only its own quirks" (colony: Colony) {
   habits = colony.habits()
-  split_vowels = habits.vowels.count(habit => habit.after_stops != habit.otherwise)
+  split_vowels = habits.vowels.count(rule => rule is :split(one, other) and one != other)
   expect split_vowels == if colony.species == :weaver { 2 } else { 0 }
   expect habits.vanishing.is_empty() == (colony.species == :garden)
   if colony.species is :garden | :wood {
     expect habits.direction == :left_to_right
-    expect habits.vowels.all(habit => habit.otherwise is not :pose(:flipped) | :both(_, _))
+    expect habits.vowels.all(
+      rule => rule is :whole(it) and it.turn != :flipped and (it.turn is none or it.mark is none)
+    )
   }
 }
 

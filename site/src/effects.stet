@@ -1,19 +1,19 @@
 // The controls for what a vowel does, which show each turn and mark as a picture.
 import ./game
-import ./habits { Mark, Pose }
 import ./ink { frame }
 import ./signs { Sign }
 import ./sounds { Vowel }
-import ./theory { Guess, Part }
+import ./theory { Part }
+import ./vowels { Effect, Mark, Turn }
 
 // Everyone knows which way up an F goes.
 const letter_f = Sign([:upper_left_wall, :lower_left_wall, :left_roof, :right_roof, :left_spoke])
 const circle = Sign([:upper_left_curve, :upper_right_curve, :lower_right_curve, :lower_left_curve])
 
-const turns: List<Pose?> = [none, :clockwise, :half_turn, :counterclockwise, :flipped]
+const turns: List<Turn?> = [none, :clockwise, :half_turn, :counterclockwise, :flipped]
 const marks: List<Mark?> = [none] + Mark.all.map(mark => some(mark))
 
-table caption(turn: Pose?) -> Str {
+table caption(turn: Turn?) -> Str {
   none                    => "none"
   some(:clockwise)        => "¼ right"
   some(:half_turn)        => "half"
@@ -34,15 +34,16 @@ pub view Effects(vowel: Vowel) {
     "Split {vowel.name} into two effects"
   </label>
   if @is_split {
-    <Effect vowel={vowel} part={:stops} title="For p, t and k"/>
-    <Effect vowel={vowel} part={:others} title="For m, n, s and silent"/>
+    <EffectPicker vowel={vowel} part={:stops} title="For p, t and k"/>
+    <EffectPicker vowel={vowel} part={:others} title="For m, n, s and silent"/>
   } else {
-    <Effect vowel={vowel} part={:both} title="For every shape"/>
+    <EffectPicker vowel={vowel} part={:both} title="For every shape"/>
   }
 }
 
-view Effect(vowel: Vowel, part: Part, title: Str) {
-  guess = game.theory.vowel(vowel).effect(part == :stops)
+view EffectPicker(vowel: Vowel, part: Part, title: Str) {
+  (after_stops, otherwise) = game.theory.vowel(vowel).halves()
+  guess = if part == :stops { after_stops } else { otherwise }
 
   <div class="effect" role="group" aria-label={title}>
     <header>
@@ -65,7 +66,7 @@ view Effect(vowel: Vowel, part: Part, title: Str) {
           on.choose={game.revise(:effect(vowel, part, :turn(turn)))}
         >
           <svg class="inked turn" viewBox="-1.4 -1.4 2.8 2.8" aria-hidden="true">
-            <path d={Guess { turn }.apply(letter_f).path()}/>
+            <path d={Effect { turn }.apply(letter_f).path()}/>
           </svg>
           <small aria-hidden="true">{caption(turn)}</small>
         </Choice>
@@ -82,7 +83,7 @@ view Effect(vowel: Vowel, part: Part, title: Str) {
         >
           <svg class="inked" viewBox={frame} aria-hidden="true">
             <path class="stand-in" d={circle.path()}/>
-            <path d={Guess { mark }.apply(Sign.blank()).path()}/>
+            <path d={Effect { mark }.apply(Sign.blank()).path()}/>
           </svg>
         </Choice>
       }

@@ -1,14 +1,14 @@
 // How to play, with an example in a script that belongs to no colony.
 import widgets/dialog
-import ./habits { Effect }
 import ./ink { InkedWord }
 import ./signs { Sign }
+import ./vowels { Effect }
 
 const k = Sign([
   :upper_left_wall, :lower_left_wall, :left_roof, :upper_right_curve, :left_spoke, :right_spoke,
 ])
 
-const ki = Effect.mark(:ring).apply(k)
+const ki = Effect { mark: :ring }.apply(k)
 
 pub view Guide(on.close) {
   <dialog.Dialog aria-label="How to play" class="guide" on.close={on.close()}>

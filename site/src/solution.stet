@@ -1,20 +1,20 @@
 // The whole script, laid open once the exam is over.
 import ./chart { Chart }
 import ./game
-import ./habits { Effect, VowelHabit }
 import ./ink { Inked }
 import ./script { Script }
 import ./sounds { Vowel }
+import ./vowels { Effect, VowelRule }
 import ./wording { either }
 
 pub view Solution() {
-  live vowel_habits = game.colony.habits().vowels
+  live vowel_rules = game.colony.habits().vowels
 
   <section class="paper" aria-label="The script">
     <h2>"How they write"</h2>
     <ul class="rules">
       for vowel in Vowel.all {
-        <li><b><i>{vowel.name}</i></b>" {describe_habit(@vowel_habits[Int(vowel)])}."</li>
+        <li><b><i>{vowel.name}</i></b>" {describe_rule(@vowel_rules[Int(vowel)])}."</li>
       }
       <li>{describe_words(game.visit.script)}</li>
     </ul>
@@ -24,17 +24,16 @@ pub view Solution() {
   </section>
 }
 
-fn describe_habit(habit: VowelHabit) -> Text {
-  if habit.after_stops == habit.otherwise { return describe(habit.otherwise) }
-  "{describe(habit.after_stops)} for p, t and k, and otherwise {describe(habit.otherwise)}"
+fn describe_rule(rule: VowelRule<Effect>) -> Text {
+  match rule {
+    :whole(effect) => describe(effect)
+    :split(after_stops, otherwise) =>
+      "{describe(after_stops)} for p, t and k, and otherwise {describe(otherwise)}"
+  }
 }
 
 fn describe(effect: Effect) -> Text {
-  match effect {
-    :pose(pose) => pose.phrase
-    :mark(mark) => mark.phrase
-    :both(pose, mark) => "{pose.phrase} and {mark.phrase}"
-  }
+  [effect.turn?.phrase, effect.mark?.phrase].filter_map(phrase => phrase).join(" and ")
 }
 
 fn describe_words(script: Script) -> Text {

@@ -44,13 +44,13 @@ fn obey(rule: Str, consonant: Consonant?, shape: Sign) -> Sign {
   sign
 }
 
-// Every mark and pose turns up in these, which generated colonies wouldn't promise.
+// Every mark and turn turns up in these, which generated colonies wouldn't promise.
 fn sample_colonies(species: Species) -> List<Colony> {
   List.filled_by(25, at => Colony { species, number: at + 1 })
 }
 
 fn rules_of(colony: Colony) -> List<Text> {
-  colony.habits().vowels.map(habit => describe_habit(habit))
+  colony.habits().vowels.map(rule => describe_rule(rule))
 }
 
 fn check_vowel_rules(colony: Colony) {
@@ -88,8 +88,8 @@ test "every phrase that a rule can use is followed in some colony" {
   for colony in colonies { check_vowel_rules(colony) }
 
   rules = colonies.flat_map(colony => rules_of(colony))
-  expect habits.Mark.all.all(mark => rules.has(mark.phrase))
-  expect habits.Pose.all.all(pose => rules.has(pose.phrase))
+  expect vowels.Mark.all.all(mark => rules.has(mark.phrase))
+  expect vowels.Turn.all.all(turn => rules.has(turn.phrase))
 }
 
 test "leafcutters who flip nothing aren't said to" {

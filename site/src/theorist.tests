@@ -1,8 +1,8 @@
 // What the tests of a theory share.
 import ./colony { Colony }
-import ./habits { Effect }
 import ./sounds { Vowel, parse }
 import ./theory { Change, Part, Theory, rows }
+import ./vowels { Effect }
 
 pub const wood = Colony { species: :wood, number: 7 }
 
@@ -39,24 +39,18 @@ pub fn true_changes(colony: Colony) -> List<Change> {
   }
 
   for at, vowel in Vowel.all {
-    habit = habits.vowels[at]
     if script.vanishing.has(vowel) { changes.push(:vanish(vowel, true)) }
-    if habit.after_stops == habit.otherwise {
-      changes.append(entering(vowel, :both, habit.otherwise))
-    } else {
-      changes.push(:split(vowel, true))
-      changes.append(entering(vowel, :stops, habit.after_stops))
-      changes.append(entering(vowel, :others, habit.otherwise))
+    changes.push(:split(vowel, habits.vowels[at] is :split(_, _)))
+    parts: List<(Part, Effect)> = match habits.vowels[at] {
+      :whole(effect) => [(:both, effect)]
+      :split(after_stops, otherwise) => [(:stops, after_stops), (:others, otherwise)]
+    }
+
+    for (part, effect) in parts {
+      changes.push(:effect(vowel, part, :turn(effect.turn)))
+      changes.push(:effect(vowel, part, :mark(effect.mark)))
     }
   }
 
   changes
-}
-
-fn entering(vowel: Vowel, part: Part, effect: Effect) -> List<Change> {
-  match effect {
-    :pose(pose) => [:effect(vowel, part, :turn(pose))]
-    :mark(mark) => [:effect(vowel, part, :mark(mark))]
-    :both(pose, mark) => [:effect(vowel, part, :turn(pose)), :effect(vowel, part, :mark(mark))]
-  }
 }

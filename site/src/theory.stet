@@ -1,29 +1,14 @@
 // What the player believes about a script. Nothing here knows how the ants really write.
-import ./habits { Mark, Pose }
 import ./script { Direction, without_vanished }
 import ./signs { Sign }
 import ./sounds { Consonant, Sound, Syllable, Vowel, syllables }
-
-// What a vowel is thought to do: a turn, and then a mark.
-pub data Guess { turn: Pose? = none, mark: Mark? = none }
-
-pub fn Guess.apply(self, shape: Sign) -> Sign {
-  turned = if @turn is some(pose) { pose.apply(shape) } else { shape }
-  if @mark is some(mark) { mark.apply(turned) } else { turned }
-}
+import ./vowels { Effect, Mark, Turn, VowelRule }
 
 // An effect is none while it's unknown.
-pub type VowelGuess = whole(Guess?) | split(after_stops: Guess?, otherwise: Guess?)
+pub type VowelGuess = VowelRule<Effect?>
 
 // Which consonants an effect is for. The silent shape is among the others.
 pub type Part = both | stops | others
-
-pub fn VowelGuess.effect(self, is_after_stop: Bool) -> Guess? {
-  match self {
-    :whole(guess) => guess
-    :split(after_stops, otherwise) => if is_after_stop { after_stops } else { otherwise }
-  }
-}
 
 // These are in the order of `Consonant.all`, with the silent shape last, and of `Vowel.all`.
 pub type Shapes = List<Sign?> where it.size == 7
@@ -64,12 +49,16 @@ pub fn Theory.sign(self, syllable: Syllable) -> Sign? {
   spec is_after_stop = syllable.consonant is some(:p | :t | :k)
   claim (result is none)
     == (@shape(syllable.consonant) is none
-      or (syllable.vowel is some(vowel) and @vowel(vowel).effect(is_after_stop) is none))
+      or (syllable.vowel is some(vowel) and match @vowel(vowel) {
+        :whole(effect) => effect is none
+        :split(after_stops, otherwise) =>
+          (if is_after_stop { after_stops } else { otherwise }) is none
+      }))
 
   shape = try @shape(syllable.consonant)
   vowel = syllable.vowel else return shape
-  guess = try @vowel(vowel).effect(syllable.consonant?.is_stop() else false)
-  guess.apply(shape)
+  effect = try @vowel(vowel).after(syllable.consonant)
+  effect.apply(shape)
 }
 
 pub fn Theory.is_blank(self) -> Bool { cells.all(cell => @sign(cell) is none) }
@@ -95,27 +84,27 @@ pub type Change =
   | vanish(Vowel, vanishes: Bool)
   | direction(Direction)
 
-pub type Revision = turn(Pose?) | mark(Mark?) | forget
+pub type Revision = turn(Turn?) | mark(Mark?) | forget
 
-fn Revision.apply(self, guess: Guess?) -> Guess? {
+fn Revision.apply(self, guess: Effect?) -> Effect? {
   match self {
-    :turn(turn) => Guess { turn, mark: guess?.mark }
-    :mark(mark) => Guess { turn: guess?.turn, mark }
+    :turn(turn) => Effect { turn, mark: guess?.mark }
+    :mark(mark) => Effect { turn: guess?.turn, mark }
     :forget => none
   }
 }
 
-fn VowelGuess.revised(self, part: Part, revision: Revision) -> VowelGuess {
-  if part == :both and self is :whole(guess) { return :whole(revision.apply(guess)) }
-  (after_stops, otherwise) = (@effect(true), @effect(false))
+fn revised(rule: VowelGuess, part: Part, revision: Revision) -> VowelGuess {
+  if part == :both and rule is :whole(guess) { return :whole(revision.apply(guess)) }
+  (after_stops, otherwise) = rule.halves()
   :split(
     if part == :others { after_stops } else { revision.apply(after_stops) },
     if part == :stops { otherwise } else { revision.apply(otherwise) },
   )
 }
 
-fn VowelGuess.parted(self, is_split: Bool) -> VowelGuess {
-  (after_stops, otherwise) = (@effect(true), @effect(false))
+fn parted(rule: VowelGuess, is_split: Bool) -> VowelGuess {
+  (after_stops, otherwise) = rule.halves()
   if is_split { return :split(after_stops, otherwise) }
   :whole(if after_stops is none { otherwise } else { after_stops })
 }
@@ -131,15 +120,16 @@ pub fn Theory.revise(edit self, change: Change) {
 
   claim every other: Vowel {
     spec before = (old self).vowel(other)
+    spec after = @vowel(other)
     match change {
       :effect(vowel, part, revision) if vowel == other => is_revised(
-        before.effect(true),
-        @vowel(other).effect(true),
+        before.halves().0,
+        after.halves().0,
         part != :others,
         revision,
-      ) and is_revised(before.effect(false), @vowel(other).effect(false), part != :stops, revision)
-      :split(vowel, is_split) if vowel == other => (@vowel(other) is :split(_, _)) == is_split
-      else => @vowel(other) == before
+      ) and is_revised(before.halves().1, after.halves().1, part != :stops, revision)
+      :split(vowel, is_split) if vowel == other => (after is :split(_, _)) == is_split
+      else => after == before
     }
   }
 
@@ -154,8 +144,8 @@ pub fn Theory.revise(edit self, change: Change) {
 
   match change {
     :shape(consonant, tracing) => @shapes[row_of(consonant)] = tracing.map(sign => sign.body())
-    :effect(vowel, part, revision) => @vowels[Int(vowel)] = @vowel(vowel).revised(part, revision)
-    :split(vowel, is_split) => @vowels[Int(vowel)] = @vowel(vowel).parted(is_split)
+    :effect(vowel, part, revision) => @vowels[Int(vowel)] = revised(@vowel(vowel), part, revision)
+    :split(vowel, is_split) => @vowels[Int(vowel)] = parted(@vowel(vowel), is_split)
     :vanish(vowel, vanishes) =>
       @vanishing = Vowel.all.filter(it => if it == vowel { vanishes } else { @vanishing.has(it) })
     :direction(direction) => @direction = direction
@@ -163,7 +153,7 @@ pub fn Theory.revise(edit self, change: Change) {
 }
 
 // Choosing a turn keeps the mark, and choosing a mark keeps the turn.
-spec fn is_revised(before: Guess?, after: Guess?, is_meant: Bool, revision: Revision) -> Bool {
+spec fn is_revised(before: Effect?, after: Effect?, is_meant: Bool, revision: Revision) -> Bool {
   if not is_meant { return after == before }
   match revision {
     :turn(turn) => after is some(guess) and guess.turn == turn and guess.mark == before?.mark

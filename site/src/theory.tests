@@ -26,7 +26,7 @@ test "a cell is filled once its shape and its effect are known, until one is for
 
 test "a shape loses its marks, and a vowel turns it and then marks it" {
   theory = theory_after([
-    :shape(:k, Mark.peak.apply(flag)),
+    :shape(:k, Effect { mark: :peak }.apply(flag)),
     :effect(:o, :both, :mark(:hook)),
     :effect(:o, :both, :turn(:flipped)),
   ])
@@ -44,14 +44,14 @@ test "a split vowel has one effect for p, t and k, and another for the rest" {
   theory.revise(:effect(:u, :others, :forget))
   expect filled(theory) == "p pu t tu k ku m n s"
   theory.revise(:effect(:u, :others, :mark(:peak)))
-  expect theory.vowel(:u) == :split(Guess { turn: :clockwise }, Guess { mark: :peak })
+  expect theory.vowel(:u) == :split(Effect { turn: :clockwise }, Effect { mark: :peak })
   theory.revise(:split(:u, false))
-  expect theory.vowel(:u) == :whole(Guess { turn: :clockwise })
+  expect theory.vowel(:u) == :whole(Effect { turn: :clockwise })
 }
 
 test "joining a vowel keeps the only effect that's known" {
   theory = theory_after([:split(:u, true), :effect(:u, :others, :mark(:peak)), :split(:u, false)])
-  expect theory.vowel(:u) == :whole(Guess { mark: :peak })
+  expect theory.vowel(:u) == :whole(Effect { mark: :peak })
 }
 
 fn entry_of(change: Change) -> Text {
