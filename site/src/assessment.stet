@@ -1,7 +1,8 @@
 // Marks a theory against the true script, once the exam is over.
+import ./grid { cells }
 import ./signs { Sign }
 import ./sounds { Syllable, Vowel }
-import ./theory { Theory, cells }
+import ./theory { Theory }
 import ./visit { Visit }
 
 pub data WrongCell { syllable: Syllable, guess: Sign, truth: Sign }

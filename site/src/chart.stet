@@ -1,28 +1,31 @@
-// The grid of every syllable, with a row for each consonant and a column for each vowel.
-import ./sounds { Consonant, Syllable, Vowel }
+// The grid as a table, with whatever its caller draws in each cell.
+import ./grid { columns, is_cell, rows }
+import ./sounds { Syllable }
 
 pub view Chart(cell: view(Syllable), ...table) {
   <table ...>
     <thead>
       <tr>
         <td></td>
-        <th scope="col"><small>"alone"</small></th>
-        for vowel in Vowel.all { <th scope="col">{vowel.name}</th> }
+        for at, vowel in columns key at { <th scope="col"><Label sound={vowel?.name}/></th> }
       </tr>
     </thead>
     <tbody>
-      for consonant in Consonant.all {
+      for row, consonant in rows key row {
         <tr>
-          <th scope="row">{consonant.name}</th>
-          <td>cell(Syllable { consonant, vowel: none })</td>
-          for vowel in Vowel.all { <td>cell(Syllable { consonant, vowel })</td> }
+          <th scope="row"><Label sound={consonant?.name}/></th>
+          for column, vowel in columns key column {
+            place = Syllable { consonant, vowel }
+            <td>
+              if is_cell(place) { cell(place) }
+            </td>
+          }
         </tr>
       }
-      <tr>
-        <th scope="row"><small>"alone"</small></th>
-        <td></td>
-        for vowel in Vowel.all { <td>cell(Syllable { consonant: none, vowel })</td> }
-      </tr>
     </tbody>
   </table>
+}
+
+view Label(sound: Str?) {
+  if sound is some(letter) { "{letter}" } else { <small>"alone"</small> }
 }

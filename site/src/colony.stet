@@ -59,9 +59,9 @@ pub fn Colony.habits(self) -> Habits {
   vanishing = rng.sample(Vowel.all, vanishing_count).sorted_by(vowel => Int(vowel))
   is_reversed = @species is :leafcutter | :weaver and rng.chance(0.6)
   Habits {
-    bodies: shapes[1..],
+    // The silent shape is invented first, and has the last row.
+    shapes: shapes[1..] + [shapes[0]],
     vowels,
-    silent_shape: shapes[0],
     vanishing,
     direction: if is_reversed { :right_to_left } else { :left_to_right },
   }

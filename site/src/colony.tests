@@ -69,7 +69,7 @@ test "every colony gets a script, which writes as its habits say" (
 test "no turn or flip makes one shape look like another, or like itself" (colony: Colony) {
   habits = colony.habits()
   var seen = Set<Text>()
-  for body in habits.bodies + [habits.silent_shape] {
+  for body in habits.shapes {
     for quarters in 0..4 {
       seen.add(body.turned(quarters: quarters).description())
       seen.add(body.flipped().turned(quarters: quarters).description())
@@ -96,7 +96,7 @@ test "colonies have scripts of their own" {
   var seen = List<List<Sign>>()
   for number in 1..=25 {
     for species in Species.all {
-      shapes = Colony { species, number }.habits().bodies
+      shapes = copy Colony { species, number }.habits().shapes[..Consonant.all.size]
       expect not seen.has(shapes)
       seen.push(shapes)
     }

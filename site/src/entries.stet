@@ -3,10 +3,10 @@ import icons { Icon }
 import widgets/tabs
 import ./effects { Effects }
 import ./game
+import ./grid { rows }
 import ./ink { Inked }
 import ./script { Direction }
 import ./sounds { Consonant, Vowel }
-import ./theory { rows }
 import ./tracing
 
 type Topic = shapes | vowel(Vowel) | words

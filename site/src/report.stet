@@ -1,15 +1,15 @@
 // How the player's theory fared against the true script.
 import ./assessment { Assessment }
 import ./game
+import ./grid
 import ./ink { Inked }
 import ./sounds { letters }
-import ./theory
 
 pub view Report(assessment: Assessment) {
   vanishing = game.theory.vanishing.map(vowel => "“{vowel.name}”")
 
   <div class="report">
-    <p><b>"Of the {theory.cells.size} cells: {tally(assessment)}."</b></p>
+    <p><b>"Of the {grid.cells.size} cells: {tally(assessment)}."</b></p>
     <p>
       "Your direction ({game.theory.direction.label()}) was {judged(assessment.is_direction_right)}."
     </p>

@@ -1,6 +1,7 @@
 // A colony's way of writing, and the readings that it allows.
+import ./grid { place_of, places }
 import ./signs { Sign }
-import ./sounds { Consonant, Sound, Syllable, Vowel, Word, letters, syllables }
+import ./sounds { Sound, Syllable, Vowel, Word, letters, syllables }
 
 pub type Direction = left_to_right | right_to_left
 
@@ -15,34 +16,18 @@ pub fn Direction.laid_out<T: Copy>(self, spoken: [T]) -> List<T> {
 }
 
 pub type Script {
+  // In the order of `grid.places`.
   chart: List<Sign>,
   pub readonly vanishing: List<Vowel>,
   pub readonly direction: Direction,
 }
   // Every syllable has a sign, and no two have the same one.
-  claim @chart.size == chart_size
+  claim @chart.size == places.size
   claim every later in 0..@chart.size {
     every earlier in 0..later { @chart[earlier] != @chart[later] }
   }
   // A sign with no strokes would leave no trace, and two words could then look alike.
   claim every sign in @chart { not sign.is_blank() }
-
-// The chart has a row for each consonant and a column for each vowel, and a first one for neither.
-const chart_columns = 5
-const chart_size = 7 * chart_columns
-
-fn place_of(syllable: Syllable) -> Int {
-  row = if syllable.consonant is some(consonant) { Int(consonant) + 1 } else { 0 }
-  column = if syllable.vowel is some(vowel) { Int(vowel) + 1 } else { 0 }
-  row * chart_columns + column
-}
-
-fn syllable_at(place: Int) -> Syllable {
-  Syllable {
-    consonant: Consonant.all.get(place / chart_columns - 1),
-    vowel: Vowel.all.get(place % chart_columns - 1),
-  }
-}
 
 // This is the only way to make a script. It gives none if two syllables would share a sign, or if
 // one would have no strokes.
@@ -60,8 +45,8 @@ pub fn Script.checked(
   }
 
   var chart = List<Sign>()
-  for place in 0..chart_size {
-    sign = sign_for(syllable_at(place))
+  for place in places {
+    sign = sign_for(place)
     if sign.is_blank() or chart.has(sign) { return none }
     chart.push(sign)
   }

@@ -1,7 +1,8 @@
 // What the tests of a theory share.
 import ./colony { Colony }
+import ./grid { rows }
 import ./sounds { Vowel, parse }
-import ./theory { Change, Part, Theory, rows }
+import ./theory { Change, Part, Theory }
 import ./vowels { Effect }
 
 pub const wood = Colony { species: :wood, number: 7 }

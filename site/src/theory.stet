@@ -1,4 +1,5 @@
 // What the player believes about a script. Nothing here knows how the ants really write.
+import ./grid { cells, row_of }
 import ./script { Direction, without_vanished }
 import ./signs { Sign }
 import ./sounds { Consonant, Sound, Syllable, Vowel, syllables }
@@ -10,7 +11,7 @@ pub type VowelGuess = VowelRule<Effect?>
 // Which consonants an effect is for. The silent shape is among the others.
 pub type Part = both | stops | others
 
-// These are in the order of `Consonant.all`, with the silent shape last, and of `Vowel.all`.
+// These are in the order of `grid.rows` and of `Vowel.all`.
 pub type Shapes = List<Sign?> where it.size == 7
 pub type VowelGuesses = List<VowelGuess> where it.size == 4
 
@@ -19,26 +20,6 @@ pub data Theory {
   vowels: VowelGuesses = List.filled(4, VowelGuess.whole(none)),
   vanishing: List<Vowel> = [],
   direction: Direction = :left_to_right,
-}
-
-// A chart's rows. The one with no consonant is the silent shape's.
-pub const rows: List<Consonant?> = [:p, :t, :k, :m, :n, :s, none]
-
-// A chart's 34 cells, row by row. The silent shape is never written alone.
-pub const cells = rows.flat_map(consonant => cells_of(consonant))
-
-// Any syllable that a word can have is among them.
-pub proof fn cells_are_complete(syllable: Syllable) {
-  claim cells.has(syllable) == (syllable.consonant is not none or syllable.vowel is not none)
-}
-
-fn cells_of(consonant: Consonant?) -> List<Syllable> {
-  voiced = Vowel.all.map(vowel => Syllable { consonant, vowel })
-  if consonant is none { voiced } else { [Syllable { consonant, vowel: none }] + voiced }
-}
-
-fn row_of(consonant: Consonant?) -> Int {
-  if consonant is some(it) { Int(it) } else { Consonant.all.size }
 }
 
 pub fn Theory.shape(self, consonant: Consonant?) -> Sign? { @shapes[row_of(consonant)] }

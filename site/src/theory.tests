@@ -1,3 +1,4 @@
+import ./grid { rows }
 import ./sounds { letters }
 import ./theorist { theory_after }
 
@@ -6,8 +7,6 @@ const flag = Sign([:top_spoke, :upper_right_curve])
 fn filled(theory: Theory) -> Text {
   cells.filter(it => theory.sign(it) is not none).map(it => letters(it.sounds())).join(" ")
 }
-
-expect cells.size == 34 and Set.of(cells).size == 34
 
 test "a cell is filled once its shape and its effect are known, until one is forgotten" {
   var theory = Theory {}

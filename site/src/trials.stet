@@ -1,8 +1,9 @@
 // Tests a theory against the words that the player knows.
+import ./grid { cells }
 import ./script { Script, without_vanished }
 import ./signs { Sign }
 import ./sounds { Vowel, Word, syllables }
-import ./theory { Theory, cells }
+import ./theory { Theory }
 import ./visit { Visit }
 
 pub type Fit = fits | clashes | open
