@@ -57,7 +57,7 @@ test "a colony of each species writes on the page as it always has" with test_ta
 fn name_and_paper(colony: Colony, dictated: [Str]) -> Text {
   moves = dictated.map(word => Move.dictate(parse(word))) + [Move.sit_exam]
   visit = Visit.replay(colony, moves)
-  "{letters(visit.notebook[0])}: {visit.paper.map(word => letters(word)).join(" ")}"
+  "{letters(visit.dictated[0])}: {visit.paper.map(word => letters(word)).join(" ")}"
 }
 
 test name_and_paper {

@@ -1,15 +1,9 @@
 // The desk before the exam, where words are dictated.
 import widgets/dialog
 import ./game
-import ./sounds { Word, every_sound }
+import ./sounds { every_sound }
 import ./word_form { WordForm }
 import ./wording { either }
-
-// A word that's already in the notebook is only shown again.
-pub fn say_aloud(word: Word) {
-  game.play(:dictate(word))
-  game.request(word)
-}
 
 action sit_exam() {
   skip if running
@@ -48,14 +42,14 @@ pub view Dictation() {
   </header>
   if left > 0 {
     <p class="advice">
-      if game.visit.notebook.size == 1 {
+      if game.visit.dictated.size == 1 {
         "The ants have spelled their colony’s name. Try " <i>"papipo"</i>
         ", and watch what the vowels do."
       } else {
         "Choose words that test a guess. A dot marks each sound that you’ve yet to try."
       }
     </p>
-    <WordForm label="Your word" verb="Dictate" on.word={say_aloud(value)}/>
+    <WordForm label="Your word" verb="Dictate" on.word={game.say_aloud(value)}/>
   } else {
     <p class="advice">
       "Study your notebook for as long as you like. You may take it into the exam."

@@ -41,45 +41,45 @@ pub fn is_new(script: Script, word: [Sound], seen: [Word]) -> Bool {
   seen.all(other => script.spell(other) != script.spell(word))
 }
 
-pub fn set_paper(edit rng: Rng, script: Script, notebook: [Word]) -> List<Word> {
+pub fn set_paper(edit rng: Rng, script: Script, dictated: [Word]) -> List<Word> {
   claim result.size == paper_size
-  claim every word in result { is_new(script, word, notebook) }
+  claim every word in result { is_new(script, word, dictated) }
   claim every at in 0..result.size { is_new(script, result[at], result[..at]) }
   claim every at, word in result { syllables(word).size == syllable_counts[at] }
 
   var paper = List<Word>()
   while paper.size < paper_size {
-    paper.push(set_word(edit rng, script, notebook, paper, paper.size))
+    paper.push(set_word(edit rng, script, dictated, paper, paper.size))
   }
 
   paper
 }
 
-// A word for this question that's unlike any in the notebook or on the paper.
+// A word for this question that's unlike any that's dictated or on the paper.
 pub fn set_word(
   edit rng: Rng,
   script: Script,
-  notebook: [Word],
+  dictated: [Word],
   paper: [Word],
   question: Int,
 ) -> Word {
-  claim is_new(script, result, notebook) and is_new(script, result, paper)
+  claim is_new(script, result, dictated) and is_new(script, result, paper)
   claim syllables(result).size == syllable_counts[question]
 
   loop {
-    word = propose(edit rng, script, notebook, paper, question)
-    if is_new(script, word, notebook) and is_new(script, word, paper) { return word }
+    word = propose(edit rng, script, dictated, paper, question)
+    if is_new(script, word, dictated) and is_new(script, word, paper) { return word }
   }
 }
 
 // Of a few random words, this takes the one with the most syllables that haven't been seen, so that
 // the exam calls for the rules and not for copying.
-fn propose(edit rng: Rng, script: Script, notebook: [Word], paper: [Word], question: Int) -> Word {
+fn propose(edit rng: Rng, script: Script, dictated: [Word], paper: [Word], question: Int) -> Word {
   claim syllables(result).size == syllable_counts[question]
 
   // The last word to be read shows off a vanishing vowel, if the script has one.
   ending = if question == words_to_read - 1 { rng.choice(script.vanishing) } else { none }
-  known = notebook.flat_map(word => syllables(word)) + paper.flat_map(word => syllables(word))
+  known = dictated.flat_map(word => syllables(word)) + paper.flat_map(word => syllables(word))
   var candidates = List<Word>()
   for _ in 0..12 {
     candidates.push(random_word(edit rng, syllable_counts[question], ending))

@@ -61,7 +61,7 @@ test "five good words are enough to work out every sign of the exam" (colony: Co
   var visit = Visit(colony)
   for word in experiments { visit.play(:dictate(parse(word))) }
 
-  findings = study(visit.notebook[1..].map(word => visit.script.spell(word)))
+  findings = study(visit.dictated[1..].map(word => visit.script.spell(word)))
   visit.play(:sit_exam)
   expect visit.paper.size == 4
   for word in visit.paper {

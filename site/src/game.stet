@@ -48,10 +48,11 @@ fn random_colony(species: Species) -> Colony {
 pub fn explore(species: Species) { go_to(random_colony(species)) }
 pub fn go_to(other: Colony) { router.push("?colony={other.code()}") }
 
-// A word that the player has asked to see, in place of the latest.
+// The word that the player last asked to see. The visit decides whether it's shown.
 var requested: Word? = none
 
-// A verdict begins with its own word on the sand, even if it was another tab that led to it.
+// A request lasts for one stage at one colony, whichever tab moves on from it. So each verdict
+// begins with its own word on the sand.
 task forget_request {
   restart on @colony, @visit.stage()
 
@@ -70,12 +71,19 @@ pub fn play(move: Move) {
   seen = @visit.stage()
   @saved.read_again()
   if @visit.stage() != seen or not @visit.allows(move) { return }
-  @requested = none
   here = @colony
   @saved.change(journal => journal.note(here, move))
 }
 
 pub fn request(word: Word) { @requested = word }
+
+// The word is asked for even if the move is refused, since one that the notebook lists is shown
+// again for nothing. If `play` catches up with a later stage, the request is still forgotten,
+// because `forget_request` only runs once the handler has ended.
+pub fn say_aloud(word: Word) {
+  play(:dictate(word))
+  request(word)
+}
 
 pub live theory = @saved.value.theory_at(@colony)
 pub live trials = try_theory(@theory, @visit)

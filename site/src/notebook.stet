@@ -12,7 +12,7 @@ pub view Notebook() {
     <h2>"Notebook"</h2>
     <p class="advice">"Each sign is a syllable. {reputation(game.colony.species)}"</p>
     <ol class="dictated">
-      for at, word in game.visit.notebook key at { <Entry word={word}/> }
+      for at, word in game.visit.dictated key at { <Entry word={word}/> }
       if stage == :dictating {
         for blank in 0..game.visit.words_left() { <li class="blank" aria-hidden="true"></li> }
       }
@@ -30,7 +30,6 @@ pub view Notebook() {
 
 view Entry(word: Word, mark: Bool? = none) {
   trial = if game.theory.is_blank() { none } else { game.trials.first_where(it => it.word == word) }
-  is_locked = game.is_in_exam and not game.visit.is_between_questions()
 
   <li class.current={word == game.word_on_sand}>
     <div>
@@ -39,7 +38,11 @@ view Entry(word: Word, mark: Bool? = none) {
         some(false) => <span class="mark danger" role="img" aria-label="Wrong">"✗"</span>
         none => {}
       }
-      <button class="plain word" disabled={is_locked} on.click={game.request(word)}>
+      <button
+        class="plain word"
+        disabled={not game.visit.will_show(word)}
+        on.click={game.request(word)}
+      >
         {dotted(word)}
       </button>
       if trial is some(it) { <p class="fit {it.fit.name}">{it.fit.name}</p> }

@@ -38,20 +38,20 @@ fn try_word(theory: Theory, word: Word, signs: [Sign]) -> Trial {
 
 // In the notebook's order.
 pub fn try_theory(theory: Theory, visit: Visit) -> List<Trial> {
-  spec words = visit.notebook + visit.paper[..visit.answers.size]
+  spec words = visit.dictated + visit.paper[..visit.answers.size]
   claim result.size == words.size
   claim every at, word in words {
     result[at] == try_word(theory, word, visit.script.spell(word))
   }
 
-  visit.known_words().map(word => try_word(theory, word, visit.script.spell(word)))
+  visit.notebook().map(word => try_word(theory, word, visit.script.spell(word)))
 }
 
 // Two visits may differ in their scripts and in the words to come. If their notebooks look the
 // same, no theory can tell them apart.
 pub proof fn trials_tell_nothing_new(theory: Theory, a: Visit, b: Visit) {
-  require a.known_words() == b.known_words()
-  require every word in a.known_words() { a.script.spell(word) == b.script.spell(word) }
+  require a.notebook() == b.notebook()
+  require every word in a.notebook() { a.script.spell(word) == b.script.spell(word) }
   claim try_theory(theory, a) == try_theory(theory, b)
 }
 

@@ -1,5 +1,4 @@
 // The desk just after an answer has been marked.
-import ./dictation { say_aloud }
 import ./exam { paper_size }
 import ./game
 import ./ink { InkedWord }
@@ -20,6 +19,7 @@ pub view Verdict(question: Int) {
   word = game.visit.paper[question]
   is_right = game.visit.marks()[question]
   left = game.visit.words_left()
+  takes_dictation = game.visit.stage().takes_dictation()
 
   // With another word on the sand, the verdict has to say what it's about.
   subject = if game.shows_marked_word { "These signs say" } else { "The exam word was" }
@@ -50,11 +50,11 @@ pub view Verdict(question: Int) {
     <button class="primary" autofocus aria-describedby="verdict" on.click={game.play(:go_on)}>
       if question + 1 < paper_size { "Next word" } else { "See your result" }
     </button>
-    if game.visit.is_between_questions() {
+    if takes_dictation {
       <span class="badge patience">"{left.with_noun("word", "words")} left to dictate"</span>
     }
   </footer>
-  if game.visit.is_between_questions() and left > 0 {
-    <WordForm label="Your word" verb="Dictate" is_main={false} on.word={say_aloud(value)}/>
+  if takes_dictation and left > 0 {
+    <WordForm label="Your word" verb="Dictate" is_main={false} on.word={game.say_aloud(value)}/>
   }
 }

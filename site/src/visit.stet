@@ -10,24 +10,29 @@ pub type Move = dictate(Word) | sit_exam | answer(Answer) | go_on
 // The questions are numbered from 0.
 pub type Stage = dictating | reading(Int) | writing | marked(Int) | finished
 
+// Words are taken before the exam, and any that are left over at the verdict on each reading.
+pub fn Stage.takes_dictation(self) -> Bool {
+  self == :dictating or (self is :marked(question) and question < words_to_read)
+}
+
 pub type Visit {
   pub readonly colony: Colony,
   pub readonly script: Script,
-  // The colony's name comes first, and costs no patience.
-  pub readonly notebook: List<Word>,
+  // The words that the ants have taken down. The colony's name comes first, and costs no patience.
+  pub readonly dictated: List<Word>,
   // The paper is empty until the exam begins.
   pub readonly paper: List<Word> = [],
   pub readonly answers: List<Answer> = [],
   question: Int = 0,
 }
-  claim 1 <= @notebook.size <= 1 + @colony.species.patience
+  claim 1 <= @dictated.size <= 1 + @colony.species.patience
   claim @paper.is_empty() or @paper.size == paper_size
   claim 0 <= @question <= @answers.size <= @question + 1 and @answers.size <= @paper.size
-  // No exam word is in the notebook, or looks like another exam word. Until it has been answered,
-  // it doesn't look like a word in the notebook either.
-  claim every word in @paper { not @notebook.has(word) }
+  // No exam word is a dictated word, or looks like another exam word. Until it has been answered,
+  // it doesn't look like a dictated word either.
+  claim every word in @paper { not @dictated.has(word) }
   claim every later in @answers.size..@paper.size {
-    every seen in @notebook { @script.spell(seen) != @script.spell(@paper[later]) }
+    every seen in @dictated { @script.spell(seen) != @script.spell(@paper[later]) }
   }
   claim every later in 0..@paper.size {
     every earlier in 0..later {
@@ -37,18 +42,18 @@ pub type Visit {
   // An exam word fits the sand, and the last fits the draft.
   claim every word in @paper { 1 <= syllables(word).size <= max_syllables }
   claim @paper.is_empty() or syllables(@paper[3]).size == signs_to_write
-  // The notebook opens with the colony's name, and no word costs patience twice.
-  claim @notebook[0] == @colony.name()
-  claim every later in 0..@notebook.size {
-    every earlier in 0..later { @notebook[earlier] != @notebook[later] }
+  // The dictated words begin with the colony's name, and no word costs patience twice.
+  claim @dictated[0] == @colony.name()
+  claim every later in 0..@dictated.size {
+    every earlier in 0..later { @dictated[earlier] != @dictated[later] }
   }
   // The first three answers are readings, and the last is written.
   claim every at, answer in @answers { (answer is :reading(_)) == (at < 3) }
   // The script never changes, so a word is spelled the same way for the whole visit.
   claim every method { @colony == old @colony and identical(@script, old @script) }
-  // A word stays in its place in the notebook, and an answer can't be taken back.
+  // A dictated word stays in its place, and an answer can't be taken back.
   claim every method {
-    every at, word in old @notebook { @notebook.get(at) == word }
+    every at, word in old @dictated { @dictated.get(at) == word }
   }
   claim every method {
     every at, answer in old @answers { @answers.get(at) == answer }
@@ -57,19 +62,19 @@ pub type Visit {
   claim every method {
     every at in 0..old @answers.size { @paper.get(at) == old @paper[at] }
   }
-  // Once the paper is set, it and the notebook only change at the verdict on a reading. So nothing
-  // is dictated while a question waits, and that question stays as it is.
+  // Once the paper is set, it and the dictated words only change at the verdict on a reading. So
+  // nothing is dictated while a question waits, and that question stays as it is.
   claim every method {
     if old @stage() is not :dictating | :marked(0..=2) {
-      @paper == old @paper and @notebook == old @notebook
+      @paper == old @paper and @dictated == old @dictated
     }
   }
 
 pub fn Visit.new(colony: Colony) -> Visit {
   claim result.colony == colony and identical(result.script, colony.script())
-  claim result.notebook == [colony.name()] and result.stage() == :dictating
+  claim result.dictated == [colony.name()] and result.stage() == :dictating
 
-  Visit { colony, script: colony.script(), notebook: [colony.name()] }
+  Visit { colony, script: colony.script(), dictated: [colony.name()] }
 }
 
 // The same moves always lead to the same visit, so they're all that has to be remembered.
@@ -97,19 +102,14 @@ pub fn Visit.stage(self) -> Stage {
   if @question < words_to_read { :reading(@question) } else { :writing }
 }
 
-pub fn Visit.words_left(self) -> Int { @colony.species.patience + 1 - @notebook.size }
-
-// Whether one question has had its verdict, and another is still to come.
-pub fn Visit.is_between_questions(self) -> Bool {
-  @stage() is :marked(question) and question < words_to_read
-}
+pub fn Visit.words_left(self) -> Int { @colony.species.patience + 1 - @dictated.size }
 
 pub fn Visit.allows(self, move: Move) -> Bool {
   // The words that are still to come have no say, since a refusal would give one away.
   claim result == match move {
     :dictate(word) => @stage() is :dictating | :marked(0..=2)
-      and @notebook.size <= @colony.species.patience
-      and not @notebook.has(word)
+      and @dictated.size <= @colony.species.patience
+      and not @dictated.has(word)
       and not @paper[..@answers.size].has(word)
     :sit_exam => @paper.is_empty()
     :answer(:reading(_)) => @stage() is :reading(_)
@@ -118,8 +118,8 @@ pub fn Visit.allows(self, move: Move) -> Bool {
   }
 
   match (@stage(), move) {
-    (stage, :dictate(word)) if stage == :dictating or @is_between_questions() =>
-      @words_left() > 0 and not @known_words().has(word)
+    (stage, :dictate(word)) =>
+      stage.takes_dictation() and @words_left() > 0 and not @notebook().has(word)
     (:dictating, :sit_exam) => true
     (:reading(_), :answer(:reading(_))) => true
     (:writing, :answer(:writing(_))) => true
@@ -134,8 +134,8 @@ pub fn Visit.play(edit self, move: Move) {
   claim if not is_allowed { identical(self, old self) }
 
   // A word or an answer is taken down just as it was given, and no other move adds one.
-  claim @notebook
-    == if is_allowed and move is :dictate(word) { old @notebook + [word] } else { old @notebook }
+  claim @dictated
+    == if is_allowed and move is :dictate(word) { old @dictated + [word] } else { old @dictated }
   claim @answers
     == if is_allowed and move is :answer(answer) { old @answers + [answer] } else { old @answers }
 
@@ -162,18 +162,18 @@ pub fn Visit.play(edit self, move: Move) {
   if not @allows(move) { return }
   match move {
     :dictate(word) => {
-      @notebook.push(word)
+      @dictated.push(word)
 
       // A question to come would be no test once its signs are in the notebook.
       spoiled = @paper.find_where(set => @script.spell(set) == @script.spell(word))
       if spoiled is some(question) and question >= @answers.size {
         var rng = @colony.rng(:exam)
-        @paper[question] = exam.set_word(edit rng, @script, @notebook, @paper, question)
+        @paper[question] = exam.set_word(edit rng, @script, @dictated, @paper, question)
       }
     }
     :sit_exam => {
       var rng = @colony.rng(:exam)
-      @paper = exam.set_paper(edit rng, @script, @notebook)
+      @paper = exam.set_paper(edit rng, @script, @dictated)
     }
     :answer(answer) => @answers.push(answer)
     :go_on => @question += 1
@@ -183,8 +183,8 @@ pub fn Visit.play(edit self, move: Move) {
 // The word that the ants are showing, or that's to be written, if the player has asked for this
 // one.
 pub fn Visit.word_on_sand(self, requested: Word?) -> Word {
-  // Before the exam they show only what's in the notebook, which the paper keeps clear of.
-  claim if @paper.is_empty() { @notebook.has(result) }
+  // Before the exam they show only what was dictated, which the paper keeps clear of.
+  claim if @paper.is_empty() { @dictated.has(result) }
 
   // During it they show the word that the answer is marked against.
   claim if @stage() is :reading(_) | :writing { result == @paper[@answers.size] }
@@ -193,7 +193,7 @@ pub fn Visit.word_on_sand(self, requested: Word?) -> Word {
   // Between questions that gives way to any word that the notebook lists, and to no other.
   claim if @stage() is :marked(0..=2) {
     result == match requested {
-      some(word) if @notebook.has(word) or @paper[..@answers.size].has(word) => word
+      some(word) if @dictated.has(word) or @paper[..@answers.size].has(word) => word
       else => @paper[@answers.size - 1]
     }
   }
@@ -205,23 +205,25 @@ pub fn Visit.word_on_sand(self, requested: Word?) -> Word {
     }
   }
 
-  if @is_between_questions() and requested is some(word) and @known_words().has(word) {
-    return word
-  }
-
+  if requested is some(word) and @will_show(word) { return word }
   match @stage() {
-    :dictating if requested is some(word) and @notebook.has(word) => word
-    :dictating => @notebook[@notebook.size - 1]
+    :dictating => @dictated[@dictated.size - 1]
     :reading(question) | :marked(question) => @paper[question]
     :writing => @paper[words_to_read]
-    :finished => requested else @notebook[0]
+    :finished => @dictated[0]
   }
 }
 
-pub fn Visit.has_heard(self, sound: Sound) -> Bool { @known_words().any(word => word.has(sound)) }
+// Whether the ants would put this word on the sand if they were asked, for nothing.
+pub fn Visit.will_show(self, word: Word) -> Bool {
+  @stage() == :finished or (@stage().takes_dictation() and @notebook().has(word))
+}
 
-// The words that the player has been shown both in signs and in letters.
-pub fn Visit.known_words(self) -> List<Word> {
+pub fn Visit.has_heard(self, sound: Sound) -> Bool { @notebook().any(word => word.has(sound)) }
+
+// The words that the player has been shown both in signs and in letters: those that were dictated,
+// and each exam word that has had its verdict.
+pub fn Visit.notebook(self) -> List<Word> {
   // None of them is, or looks like, a word that has yet to be answered.
   claim every word in result {
     every later in @answers.size..@paper.size {
@@ -229,7 +231,7 @@ pub fn Visit.known_words(self) -> List<Word> {
     }
   }
 
-  @notebook + @paper[..@answers.size]
+  @dictated + @paper[..@answers.size]
 }
 
 // What the brief asks of the examiner: a reading has to be spelled as the word on the paper is, and

@@ -11,13 +11,13 @@ test "the ants spell six words besides their name, and a repeat costs nothing" {
   expect visit.words_left() == 4
   for move in dictated(["ta", "ti", "ka", "ki", "ma"]) { visit.play(move) }
 
-  expect visit.words_left() == 0 and visit.notebook.last() == parse("ki")
+  expect visit.words_left() == 0 and visit.dictated.last() == parse("ki")
 }
 
 test "the two harder species spell only five" {
   (species, patience) = each((Species.garden, 6), (:wood, 6), (:leafcutter, 5), (:weaver, 5))
   visit = Visit.replay(Colony { species, number: 1 }, dictated(["p", "t", "k", "m", "n", "s", "a"]))
-  expect visit.notebook.size == 1 + patience and visit.words_left() == 0
+  expect visit.dictated.size == 1 + patience and visit.words_left() == 0
 }
 
 test "an exam is three readings and a writing, each answered once" {
@@ -80,7 +80,7 @@ test "an exam can be set even when every syllable has been seen" {
 
 test "the exam opens with syllables that haven't been seen" {
   visit = Visit.replay(wood, dictated(["patikomu", "nasipotu"]) + [Move.sit_exam])
-  seen = visit.notebook.flat_map(word => syllables(word))
+  seen = visit.dictated.flat_map(word => syllables(word))
   expect syllables(visit.paper[0]).all(syllable => not seen.has(syllable))
 }
 
@@ -139,7 +139,7 @@ test "spelling a word that's still to come costs one, and that question alone ge
   before = at_verdict([text])
   var visit = copy before
   visit.play(:dictate(parse(text)))
-  expect visit.words_left() == 5 and visit.notebook.last() == parse(text)
+  expect visit.words_left() == 5 and visit.dictated.last() == parse(text)
   expect visit.stage() == :marked(0) and visit.marks() == [false]
   for at, word in visit.paper {
     expect (word == before.paper[at]) == (at != spoiled)
@@ -154,7 +154,7 @@ test "an exam stays new for someone who spends every word on the questions to co
   var visit = Visit.replay(colony, [:sit_exam]), asked = List<Word>()
   for question in 0..4 {
     word = copy visit.paper[question]
-    expect exam.is_new(visit.script, word, visit.notebook + asked)
+    expect exam.is_new(visit.script, word, visit.dictated + asked)
     expect visit.script.spell(word).size == [2, 3, 3, 2][question]
     if question == 2 {
       expect visit.script.readings(word).size == 1 + visit.script.vanishing.size

@@ -11,7 +11,7 @@ pub view WordForm(label: Str, verb: Str, is_main: Bool = true, on.word: Word) {
   var has_mouse = not Window.matches_media("(pointer: coarse)")
 
   live complaint = complaint_about(@text)
-  live marks_unheard = game.visit.stage() == :dictating or game.visit.is_between_questions()
+  live marks_unheard = game.visit.stage().takes_dictation()
 
   fn submit() {
     word = sounds.parse(@text) catch _ { return }
