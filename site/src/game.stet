@@ -66,13 +66,19 @@ pub live word_on_sand = @visit.word_on_sand(@requested)
 pub live shows_marked_word =
   @visit.stage() is :marked(question) and @word_on_sand == @visit.paper[question]
 
+// The slot runs a change again if another tab saves meanwhile, so a change may read no var. It's
+// given the colony that the player was at when they made it.
+fn save(change: fn(edit Journal, Colony)) {
+  here = @colony
+  @saved.change(journal => change(edit journal, here))
+}
+
 pub fn play(move: Move) {
   // A tab that was frozen has missed other tabs' moves, and may be answering an earlier question.
   seen = @visit.stage()
   @saved.read_again()
   if @visit.stage() != seen or not @visit.allows(move) { return }
-  here = @colony
-  @saved.change(journal => journal.note(here, move))
+  save((journal, here) => journal.note(here, move))
 }
 
 pub fn request(word: Word) { @requested = word }
@@ -92,18 +98,12 @@ pub live assessment = assess(@theory, @visit)
 // The result says nothing of a theory whose chart is blank.
 pub live shows_theory = @visit.stage() != :finished or @assessment is not none
 
-pub fn revise(change: Change) {
-  here = @colony
-  @saved.change(journal => journal.revise(here, change))
-}
+pub fn revise(change: Change) { save((journal, here) => journal.revise(here, change)) }
 
 // The answer to the last question, while it's being assembled.
 pub live draft = @saved.value.draft_at(@colony)
 
-pub fn redraft(slot: Int, sign: Sign) {
-  here = @colony
-  @saved.change(journal => journal.redraft(here, slot, sign))
-}
+pub fn redraft(slot: Int, sign: Sign) { save((journal, here) => journal.redraft(here, slot, sign)) }
 
 pub fn lay(spot: Spot) { set_stroke(spot, true) }
 pub fn toggle(spot: Spot) { set_stroke(spot, not @draft[spot.slot].has(spot.stroke)) }

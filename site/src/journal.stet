@@ -22,16 +22,28 @@ pub data Record {
 pub data Journal { records: List<Record> = [] }
 pub Journal is Json
 
-pub fn Journal.moves_at(self, colony: Colony) -> List<Move> {
-  @records.first_where(record => record.colony == colony)?.moves else []
+// A colony has no record until something has been played there.
+fn Journal.record_at(self, colony: Colony) -> edit Record? {
+  @records[try @records.find_where(record => record.colony == colony)]
 }
 
+pub fn Journal.moves_at(self, colony: Colony) -> List<Move> { @record_at(colony)?.moves else [] }
+
 pub fn Journal.draft_at(self, colony: Colony) -> Draft {
-  @records.first_where(record => record.colony == colony)?.draft else drafting.blank()
+  @record_at(colony)?.draft else drafting.blank()
 }
 
 pub fn Journal.theory_at(self, colony: Colony) -> Theory {
-  @records.first_where(record => record.colony == colony)?.theory else Theory {}
+  @record_at(colony)?.theory else Theory {}
+}
+
+// Makes this the colony that was played last, and gives its record to be changed.
+fn Journal.put_first(edit self, colony: Colony) -> edit Record {
+  latest = copy (@record_at(colony) else Record { colony, moves: [] })
+  @records.retain(record => record.colony != colony)
+  @records.insert(0, latest)
+  @records.truncate(visits_kept)
+  @records[0]
 }
 
 pub fn Journal.note(edit self, colony: Colony, move: Move) {
@@ -50,8 +62,9 @@ pub fn Journal.note(edit self, colony: Colony, move: Move) {
   spec others = old @records.filter(record => record.colony != colony)
   claim every at, record in others { at >= 99 or @records.get(at + 1) == record }
 
-  moves = @moves_at(colony) + [move]
-  @put_first(Record { colony, moves, draft: none, theory: @theory_at(colony) })
+  edit record = @put_first(colony)
+  record.moves.push(move)
+  record.draft = none
 }
 
 // Changes one entry of the theory, which counts as playing at its colony.
@@ -73,10 +86,9 @@ pub fn Journal.revise(edit self, colony: Colony, change: Change) {
   spec others = old @records.filter(record => record.colony != colony)
   claim every at, record in others { is_over or at >= 99 or @records.get(at + 1) == record }
 
-  var record = @records.first_where(it => it.colony == colony) else Record { colony, moves: [] }
-  if Visit.replay(colony, record.moves).stage() == :finished { return }
+  if Visit.replay(colony, @moves_at(colony)).stage() == :finished { return }
+  edit record = @put_first(colony)
   record.theory.revise(change)
-  @put_first(record)
 }
 
 spec fn revised(theory: Theory, change: Change) -> Theory {
@@ -85,13 +97,8 @@ spec fn revised(theory: Theory, change: Change) -> Theory {
   changed
 }
 
-fn Journal.put_first(edit self, take latest: Record) {
-  @records.retain(record => record.colony != latest.colony)
-  @records.insert(0, latest)
-  @records.truncate(visits_kept)
-}
-
-// Replaces one sign of the draft. A visit that has been forgotten has no question to answer.
+// Replaces one sign of the draft, which doesn't count as playing. A visit that has been forgotten
+// has no question to answer.
 pub fn Journal.redraft(edit self, colony: Colony, slot: Int, sign: Sign) {
   // Drafting can't change a visit, a theory, or the draft at another colony.
   claim every other: Colony { @theory_at(other) == (old self).theory_at(other) }
@@ -100,8 +107,8 @@ pub fn Journal.redraft(edit self, colony: Colony, slot: Int, sign: Sign) {
     other == colony or @draft_at(other) == (old self).draft_at(other)
   }
 
-  at = @records.find_where(record => record.colony == colony) else return
-  var draft = @draft_at(colony)
+  edit record = @record_at(colony) else return
+  var draft = record.draft else drafting.blank()
   draft[slot] = sign
-  @records[at].draft = draft
+  record.draft = draft
 }
