@@ -1,6 +1,6 @@
 // The dialog in which a player finds a new colony, or goes back to an old one.
 import widgets/dialog
-import ./colony { Colony, Species }
+import ./colony { Species, reputation }
 import ./exam { paper_size }
 import ./game
 import ./ink { InkedWord }
@@ -9,13 +9,6 @@ import ./sounds { letters }
 import ./visit { Visit }
 
 const visits_listed = 8
-
-pub table reputation(species: Species) -> Str {
-  :garden     => "One vowel turns the consonant’s shape, and the others add marks."
-  :wood       => "Two vowels turn the shape, and one or two vanish at the end of a word."
-  :leafcutter => "Vowels turn, mark and vanish. One may flip the shape, and words may run from right to left."
-  :weaver     => "Words may run either way and lose a vowel, and two vowels treat p, t and k specially."
-}
 
 pub view Colonies(on.close) {
   <dialog.Dialog aria-label="Colonies" class="colonies" on.close={on.close()}>

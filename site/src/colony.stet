@@ -15,6 +15,14 @@ pub table Species | title: Str    | patience: Int {
   weaver          | "Weaver ants" | 5
 }
 
+// The hint that a player is given, which has to be true of `Colony.habits`.
+pub table reputation(species: Species) -> Str {
+  :garden     => "One vowel turns the consonant’s shape, and the others add marks."
+  :wood       => "Two vowels turn the shape, and one or two vanish at the end of a word."
+  :leafcutter => "Vowels turn, mark and vanish. One may flip the shape, and words may run from right to left."
+  :weaver     => "Words may run either way and lose a vowel, and two vowels treat p, t and k specially."
+}
+
 pub const colonies_per_species = 99_999
 
 pub type Number = Int where 1 <= it <= colonies_per_species

@@ -1,5 +1,5 @@
 // The player's copy of every word that the ants have spelled.
-import ./colonies { reputation }
+import ./colony { reputation }
 import ./game
 import ./sounds { Word, dotted }
 import ./tracing { TraceableGuess, TraceableWord }

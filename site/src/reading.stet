@@ -1,6 +1,6 @@
 // The desk during the three questions that ask for a word to be read.
-import ./exam { paper_size }
 import ./game
+import ./heading { Heading }
 import ./word_form { WordForm }
 
 pub view Reading(question: Int) {
@@ -12,11 +12,4 @@ pub view Reading(question: Int) {
     verb="Answer"
     on.word={game.play(:answer(:reading(value)))}
   />
-}
-
-pub view Heading(question: Int, children: view()) {
-  <header>
-    <h2>children()</h2>
-    <span class="badge">"Word {question + 1} of {paper_size}"</span>
-  </header>
 }

@@ -16,9 +16,6 @@ pub view Sand(colony: Colony, scene: Scene, on.trace: Spot, on.tap: Spot) {
   var finger = 0
 
   fn perform(canvas: HTMLCanvasElement) {
-    // A touch starts just after its press, so this ends a gesture that the new finger began too.
-    window.on_touchstart(event => if event.touches.size > 1 { @gesture = none })
-
     pen = canvas.get_context("2d") else return
     var show = Show(colony)
     var last_frame = await Window.next_frame()
@@ -58,11 +55,20 @@ pub view Sand(colony: Colony, scene: Scene, on.trace: Spot, on.tap: Spot) {
     @gesture = none
   }
 
+  // A second finger ends the gesture wherever it lands, so it's the window that listens. A touch
+  // starts just after its press, so this ends a gesture that the new finger began too.
+  fn listen_for_second_finger() {
+    window.on_touchstart(event => if event.touches.size > 1 { @gesture = none })
+  }
+
   <canvas
     class.drafting={scene.is_draft}
     role="img"
     aria-label={scene.description()}
-    on.mount={await perform(element)}
+    on.mount={
+      listen_for_second_finger()
+      await perform(element)
+    }
     on.pointerdown={press(event)}
     on.pointermove={drag(event)}
     on.pointerup={release(event)}

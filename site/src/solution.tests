@@ -2,8 +2,7 @@
 // shares no table with the generator, so a sentence that misdescribes the script gives another
 // sign.
 import test_tabs { css }
-import ./colonies { reputation }
-import ./colony { Colony, Species }
+import ./colony { Colony, Species, reputation }
 import ./player { finish, open_colony }
 import ./signs { Sign }
 import ./sounds { Consonant, Syllable, parse }

@@ -1,8 +1,8 @@
 // The desk just after an answer has been marked.
 import ./exam { paper_size }
 import ./game
+import ./heading { Heading }
 import ./ink { InkedWord }
-import ./reading { Heading }
 import ./sounds { letters }
 import ./word_form { WordForm }
 import ./wording { either }

@@ -3,7 +3,7 @@ import icons { Icon }
 import ./drafting { Spot }
 import ./exam { words_to_read }
 import ./game
-import ./reading { Heading }
+import ./heading { Heading }
 import ./signs { Sign, wheel }
 import ./sounds { letters }
 import ./strokes { Stroke }
