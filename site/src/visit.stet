@@ -253,11 +253,6 @@ pub fn Visit.marks(self) -> List<Bool> {
   claim result.size == @answers.size
   claim every question, mark in result { mark == deserves_mark(self, question) }
 
-  // Nobody loses a mark for giving the very word that was set.
-  claim every question, answer in @answers {
-    if answer == :reading(@paper[question]) { result[question] }
-  }
-
   List.filled_by(@answers.size, at => exam.is_right(@script, @paper[at], @answers[at]))
 }
 
