@@ -1,4 +1,5 @@
 @import "stet/look";
+@import "./sticky.css";
 
 @palette { color: #a8431a; gray: warm }
 
@@ -8,7 +9,6 @@
   --forest: #1f2a1b;
   --paper: #fcf6e6;
   --guess: #6b35a8;
-  --bar-height: 0rem;
   --lift: 0 0.4rem 1.4rem rgb(0 0 0 / 0.35);
   background: var(--forest);
 }
@@ -17,7 +17,7 @@ body { background: radial-gradient(70rem 36rem at 35% 0, #38492c, transparent) n
 h2 { font: 600 1.35rem var(--font-heading); letter-spacing: 0 }
 i { font-family: var(--font-heading); font-size: 1.12em }
 
-/* The frame. */
+/* The frame. Whatever stays in sight as it scrolls is in sticky.css. */
 
 .page {
   --border: #e0d2b0;
@@ -50,12 +50,6 @@ main { display: grid; grid-template-columns: minmax(0, 1fr) 23rem; gap: 1rem; al
 .field, aside, .records { display: grid; grid-template-columns: minmax(0, 1fr); gap: 1rem }
 .field { container-type: inline-size; outline: none }
 
-/* The ants stay in sight while a long notebook is scrolled, unless the window may be shorter than
-   the desk. If they don't both fit, they scroll until all of the desk is in view. */
-@media (min-height: 36rem) {
-  .field { position: sticky; top: min(0.75rem, 100dvh - var(--field-height)) }
-}
-
 /* A wide window has room for the theory beside the notebook, like the facing page. */
 @media (min-width: 76rem) {
   .page:has(.theory) { max-width: 100rem }
@@ -64,40 +58,16 @@ main { display: grid; grid-template-columns: minmax(0, 1fr) 23rem; gap: 1rem; al
   .theory { grid-area: 1 / 2 / 3 }
 }
 
-/* If there's the height for it, the theory stays in sight as the ants do. */
-@media (min-width: 76rem) and (min-height: 48rem) {
-  .theory:not(:has(.report)) { position: sticky; top: 0.75rem }
-}
-
+/* A narrow one has a single column. sticky.css and bookmarks.css change at this width too. */
 @media (max-width: 58rem) {
-  .field { position: static }
   .page { padding-inline: 0.6rem }
   main { grid-template-columns: minmax(0, 1fr) }
-  :root { --bar-height: 2.6rem; scroll-padding-bottom: 3.2rem }
-  .toasts { --toasts-inset: auto 0.6rem 3.4rem auto }
   #field, #notebook, #theory { scroll-margin-top: 0.4rem }
-}
-
-/* The bar's buttons are taller on a touch screen. */
-@media (max-width: 58rem) and (pointer: coarse) {
-  :root { scroll-padding-bottom: 3.5rem }
-}
-
-/* What has the focus isn't left under the tracing paper. tracing.css says how much that covers. */
-aside:has(.in-use) > :not(.in-use) :is(button, input, [role="tabpanel"]) {
-  scroll-margin-bottom: var(--tracing-height);
 }
 
 /* A notice lies over paper of its own color, and may quote a code that has no spaces. */
 .toast { border: 2px solid var(--primary); box-shadow: var(--lift) }
 .toast > span { overflow-wrap: anywhere }
-
-/* The focus isn't left under a notice, which lies over the desk only if there's one column. */
-:where(.page:has(.toast)) aside :is(button, input) { scroll-margin-bottom: 11rem }
-
-@media (max-width: 58rem) {
-  .page:has(.toast) .desk :is(button, input) { scroll-margin-bottom: 11rem }
-}
 
 /* Sheets of paper, and what's written on them. */
 
@@ -123,7 +93,6 @@ aside:has(.in-use) > :not(.in-use) :is(button, input, [role="tabpanel"]) {
 }
 
 .paper > header > button { margin-left: auto }
-.signs { display: flex; gap: 0.3rem }
 .advice { color: var(--muted-foreground) }
 .fits { color: #2c6b24 }
 .clashes { color: #b3261e }
@@ -143,10 +112,24 @@ aside:has(.in-use) > :not(.in-use) :is(button, input, [role="tabpanel"]) {
   .paper > header > button { max-width: 100%; white-space: normal }
 }
 
+/* A sign's size in the notebook. Other papers set a --sign-height of their own. */
+:root {
+  --sign-height: 3.7rem;
+  --sign-gap: 0.3rem;
+
+  /* `frame` in ink.stet is 2.8 wide and 4.8 high. */
+  --notebook-sign-width: calc(var(--sign-height) * 2.8 / 4.8);
+
+  /* The longest word has four such signs and three gaps. That's 9.53rem, rounded up. */
+  --longest-word-width: 9.6rem;
+}
+
+.signs { display: flex; gap: var(--sign-gap) }
+
 .inked {
   display: block;
   width: auto;
-  height: var(--sign-height, 3.7rem);
+  height: var(--sign-height);
   fill: none;
   stroke: #2b2018;
   stroke-width: 0.19;

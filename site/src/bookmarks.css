@@ -1,22 +1,26 @@
 .bookmarks { display: none }
 
-/* It keeps to a corner, to leave the most of a phone that's held sideways. */
+/* It keeps to a corner, to leave the most of a phone that's held sideways. sticky.css
+   holds it there, and has its height. */
 @media screen and (max-width: 58rem) {
   .bookmarks {
-    position: sticky;
-    bottom: 0;
-    z-index: 2;
     display: flex;
     gap: 0.25rem;
     max-width: 23.5rem;
     margin: 1rem 0 0 auto;
-    padding: 0.25rem;
+    padding: var(--bar-padding);
     border-radius: 0.7rem 0.7rem 0 0;
     background: var(--forest);
     box-shadow: var(--lift);
   }
 
-  button { flex: 1; height: 2.4rem; background: rgb(255 255 255 / 0.14); color: var(--paper) }
+  button {
+    flex: 1;
+    height: var(--bar-button-height);
+    background: rgb(255 255 255 / 0.14);
+    color: var(--paper);
+  }
+
   button:hover { background: rgb(255 255 255 / 0.24) }
 }
 

@@ -1,7 +1,7 @@
 // Signs as they're copied onto paper.
 import ./signs { Sign }
 
-// This has room for the marks above and beneath a body.
+// This has room for the marks above and beneath a body. style.css relies on its shape.
 pub const frame = "-1.4 -2.4 2.8 4.8"
 
 // A guess has an ink of its own, so that it's never taken for the ants' word.

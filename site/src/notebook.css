@@ -2,7 +2,7 @@ ol { margin: 0 -0.5rem; padding: 0; list-style: none }
 
 li {
   display: grid;
-  grid-template-columns: 1fr 9.6rem;
+  grid-template-columns: 1fr var(--longest-word-width);
   align-items: center;
   margin: 0;
   padding: 0.1rem 0.5rem;
@@ -20,8 +20,8 @@ li.current { background: #f5e6bf }
 .yours { color: var(--guess); font: italic 0.95rem var(--font-heading) }
 
 /* Each place is as wide as one of the ants' signs, so that a guess lies beneath its own. */
-.clashing { display: flex; gap: 0.3rem }
-.clashing > div { display: flex; width: calc(3.7rem * 2.8 / 4.8) }
+.clashing { display: flex; gap: var(--sign-gap) }
+.clashing > div { display: flex; width: var(--notebook-sign-width) }
 
 /* There's no room for four signs beside their word, so they go beneath it. */
 @media (max-width: 21rem) {

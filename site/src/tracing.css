@@ -6,11 +6,9 @@
 .tracing { grid-template-columns: auto 1fr; gap: 0.9rem; padding-block: 0.7rem; background: #f1f3ec }
 .tracing > div { display: grid; align-content: center; gap: 0.3rem }
 
-/* A long notebook would push the paper out of sight just when it's wanted. It comes last, so that
-   it sticks over the theory too, and over the theory's heading. */
+/* It comes last, so that it sticks over the theory too. sticky.css keeps room for it at this size,
+   and for each of the two smaller forms below, under the same media queries. */
 .tracing { order: 1 }
-:root { --tracing-height: 12rem }
-.in-use { position: sticky; bottom: calc(var(--bar-height) + 0.5rem); z-index: 2 }
 
 .overlay { --sign-height: 6.6rem; padding: 0.2rem; border-radius: 0.4rem; background: white }
 .guide { stroke: #e2e4dc; stroke-width: 0.05 }
@@ -31,7 +29,6 @@
 
 /* A phone that's held sideways has little room left over the paper and the bar. */
 @media (max-height: 26rem) {
-  :root { --tracing-height: 6rem }
   .in-use { padding-block: 0.3rem }
   .in-use h2 { display: none }
   .in-use .overlay { --sign-height: 4.6rem }
@@ -39,7 +36,6 @@
 
 /* The tools have a line of their own, or they'd pile up and the paper would fill the window. */
 @media (max-width: 21rem) {
-  :root { --tracing-height: 10rem }
   .in-use { gap: 0.3rem 0.9rem; align-items: center; padding-block: 0.4rem }
   .in-use > div { display: contents }
   .in-use h2 { display: none }
@@ -47,10 +43,4 @@
   .tools { grid-column: span 2 }
   .tools button { flex: auto }
   .tools :global(svg) { display: none }
-}
-
-/* With large type in a short window, a paper that stuck would leave no room for a control. */
-@media (max-height: 18rem), (max-width: 21rem) and (max-height: 22rem) {
-  :root { --tracing-height: 0rem }
-  .in-use { position: static }
 }
