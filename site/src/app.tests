@@ -1,13 +1,8 @@
-import test_tabs { BrowserTab, css }
-import ./player { dictate, finish, open_colony }
+import test_tabs { css }
+import ./player { dictate, finish, open_colony, signs_in }
 import ./sounds { Vowel }
 
 with test_tabs
-
-fn sample_signs(tab: BrowserTab, position: Int) -> List<Text> {
-  signs = ".sample:nth-child({position}) .inked"
-  List.filled_by(tab.count(css(signs)), at => tab.name_of(css("{signs}:nth-child({at + 1})")))
-}
 
 test "the guide opens and closes without losing a half-typed word" {
   tab = open_colony("garden-1")
@@ -17,9 +12,10 @@ test "the guide opens and closes without losing a half-typed word" {
   expect tab.texts(css(".sample i")) == ["k", "ka", "ki", "kiko"]
   k = "right spoke, left spoke, upper right curve, left roof, lower left wall, upper left wall"
   ka = "top spoke, bottom spoke, lower right curve, left roof, right roof, upper right wall"
-  expect sample_signs(tab, 1) == [k] and sample_signs(tab, 2) == [ka]
-  expect sample_signs(tab, 3) == ["{k}, ring beneath"]
-  expect sample_signs(tab, 4) == ["{k}, ring beneath", k]
+  expect signs_in(tab, ".sample:nth-child(1)") == [k]
+    and signs_in(tab, ".sample:nth-child(2)") == [ka]
+  expect signs_in(tab, ".sample:nth-child(3)") == ["{k}, ring beneath"]
+  expect signs_in(tab, ".sample:nth-child(4)") == ["{k}, ring beneath", k]
   expect tab.texts(css(".guide li b")) == ["Dictate", "Compare", "Keep a theory.", "Sit the exam."]
   expect tab.has_text(css(".guide"), "a pass. Leftover words can be spent between questions.")
   tab.press("escape")
@@ -31,12 +27,14 @@ test "the guide's examples could all be one colony's words" {
   tab = open_colony("garden-1")
   tab.click("How to play")
   words = tab.texts(css(".sample i"))
-  bare = sample_signs(tab, 1).first()
+  bare = signs_in(tab, ".sample:nth-child(1)").first()
   expect words[0] == "k"
   for vowel in Vowel.all {
     var vanishes = Set<Bool>()
     for at, word in words {
-      if word.ends_with(vowel.name) { vanishes.add(sample_signs(tab, at + 1).last() == bare) }
+      if word.ends_with(vowel.name) {
+        vanishes.add(signs_in(tab, ".sample:nth-child({at + 1})").last() == bare)
+      }
     }
 
     expect vanishes.size <= 1

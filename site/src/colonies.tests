@@ -1,6 +1,6 @@
 import test_tabs { BrowserTab, css, open_tab }
 import ./player {
-  answer, assemble, dictate, finish, miss_moves, noted, open_colony, read_all, sit_exam,
+  answer, assemble, dictate, finish, miss_moves, noted, open_colony, read_all, signs_in, sit_exam,
 }
 
 with test_tabs
@@ -94,7 +94,7 @@ test "an unfinished exam is listed under its own colony's signs" {
   tab.visit("/?colony=garden-1")
   tab.click("Other colonies")
   expect tab.texts(css(".past .badge")) == ["In the exam"]
-  expect List.filled_by(3, at => tab.name_of(css(".past .inked:nth-child({at + 1})"))) == name
+  expect signs_in(tab, ".past") == name
 }
 
 test "a half-written word doesn't follow the player to another colony" {

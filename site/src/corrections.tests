@@ -1,25 +1,16 @@
 import test_tabs { BrowserTab, css }
-import ./player { finish, hand_in_spokes, open_colony, read_all }
+import ./player { charted, finish, hand_in_spokes, open_colony, read_all, signs_in }
 
 with test_tabs
 
 fn captions(tab: BrowserTab) -> List<Text> { tab.texts(css(".corrections .line p")) }
 
-// The signs in each line of the list, from left to right.
-fn listed_signs(tab: BrowserTab) -> List<List<Text>> {
-  List.filled_by(2 * tab.count(css(".corrections li")), line => {
-    signs = ".corrections li:nth-child({line / 2 + 1}) .line:nth-child({line % 2 + 1}) .inked"
-    List.filled_by(tab.count(css(signs)), at => tab.name_of(css("{signs}:nth-child({at + 1})")))
-  })
-}
-
-// Looks up each of these syllables in the chart of the script.
-fn charted(tab: BrowserTab, syllables: Str) -> List<Text> {
-  syllables.split(' ').list().map(syllable => {
-    row = "ptkmns".find(syllable[0]) else panic("each begins with a consonant")
-    column = ["", "a", "i", "o", "u"].find(syllable[1..]) else panic("and has at most one vowel")
-    tab.name_of(css(".chart tbody tr:nth-child({row + 1}) td:nth-of-type({column + 1}) svg"))
-  })
+// Expects the lines of one wrong answer to have these syllables' signs, as the chart gives them.
+fn expect_lines(tab: BrowserTab, position: Int, lines: [Str]) {
+  for at, syllables in lines {
+    expect signs_in(tab, ".corrections li:nth-child({position}) .line:nth-child({at + 1})")
+      == syllables.split(' ').list().map(syllable => charted(tab, syllable))
+  }
 }
 
 test "the result sets each wrong answer beside its word, after a reload and on a phone too" {
@@ -37,12 +28,11 @@ test "the result sets each wrong answer beside its word, after a reload and on a
       "Word 4 was “nupa”", "You wrote",
     ]
 
-    expect listed_signs(tab) == [
-      charted(tab, "to su"), charted(tab, "pa pi po pu"),
-      charted(tab, "si ma n"), charted(tab, "nu p"),
-      charted(tab, "nu p"), ["top spoke", "top spoke"],
-    ]
-
+    expect_lines(tab, 1, ["to su", "pa pi po pu"])
+    expect_lines(tab, 2, ["si ma n", "nu p"])
+    expect_lines(tab, 3, ["nu p"])
+    expect signs_in(tab, ".corrections li:last-child .line:last-child")
+      == ["top spoke", "top spoke"]
     tab.reload()
   }
 
@@ -56,5 +46,5 @@ test "a wrong reading is spelled in the script's direction" {
   tab = open_colony("weaver-2")
   finish(tab, ["napo", "kinosa", "kusip"])
   expect captions(tab)[..2] == ["Word 2 was “sanoki”", "You read “kinosa”"]
-  expect listed_signs(tab)[..2] == [charted(tab, "ki no sa"), charted(tab, "s no ki")]
+  expect_lines(tab, 1, ["ki no sa", "s no ki"])
 }

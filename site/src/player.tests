@@ -18,10 +18,35 @@ pub fn dictate(tab: BrowserTab, word: Str) {
   tab.click("Dictate")
 }
 
-// The strokes of each sign beside a word in the notebook, from left to right.
+// The strokes of each sign in a row, from left to right. `locate` finds a selector in that row.
+fn read_signs(tab: BrowserTab, locate: fn(Str) -> Text) -> List<Text> {
+  count = tab.count(locate(".inked"))
+  List.filled_by(count, at => tab.name_of(locate(".signs > :nth-child({at + 1})")))
+}
+
+pub fn signs_in(tab: BrowserTab, row: Str) -> List<Text> {
+  read_signs(tab, selector => css("{row} {selector}"))
+}
+
+// The signs beside a word in the notebook.
 pub fn noted(tab: BrowserTab, word: Str) -> List<Text> {
-  count = tab.count(in_row(word, css(".inked")))
-  List.filled_by(count, at => tab.name_of(in_row(word, css(".signs > :nth-child({at + 1})"))))
+  read_signs(tab, selector => in_row(word, css(selector)))
+}
+
+// The selector of the place where a chart should have this syllable, such as "k", "ka" or "a".
+pub fn cell_of(syllable: Str) -> Text {
+  (row, vowel) = match "ptkmns".find(syllable[0]) {
+    some(at) => (at, syllable[1..])
+    none => (6, syllable)
+  }
+
+  column = ["", "a", "i", "o", "u"].find(vowel) else panic("“{syllable}” isn't a syllable")
+  "tbody tr:nth-child({row + 1}) td:nth-of-type({column + 1})"
+}
+
+// The sign in that place, of the true chart unless another is named.
+pub fn charted(tab: BrowserTab, syllable: Str, chart: Str = ".chart") -> Text {
+  tab.name_of(css("{chart} {cell_of(syllable)} svg"))
 }
 
 // Lets the ants settle, and reads their signs from the canvas's pixels. `units_high` is how much of

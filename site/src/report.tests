@@ -1,15 +1,10 @@
-import test_tabs { BrowserTab, css }
+import test_tabs { css }
 import ./player {
-  counts, dictate, enter_hasty_theory, finish, give, guessed, hand_in_spokes, miss_moves,
+  charted, counts, dictate, enter_hasty_theory, finish, give, guessed, hand_in_spokes, miss_moves,
   open_colony, read_all, set_effect, set_word_rule,
 }
 
 with test_tabs
-
-// Looks up a syllable in the chart of the true script.
-fn true_sign(tab: BrowserTab, row: Int, column: Int) -> Text {
-  tab.name_of(css(".chart tbody tr:nth-child({row}) td:nth-of-type({column}) svg"))
-}
 
 test "the result marks the hasty theory and fixes it, even for a tab that was frozen" {
   set_time_limit(180s)
@@ -38,12 +33,10 @@ test "the result marks the hasty theory and fixes it, even for a tab that was fr
     ]
 
     expect tab.texts(css(".report li i")) == ["ta", "ka", "n", "ni", "nu"]
-    for at, (name, row, column) in [
-      ("ta", 2, 2), ("ka", 3, 2), ("n", 5, 1), ("ni", 5, 3), ("nu", 5, 5),
-    ] {
+    for at, name in ["ta", "ka", "n", "ni", "nu"] {
       item = ".report li:nth-child({at + 1})"
       expect tab.name_of(css("{item} .guess")) == guessed(tab, name)
-      expect tab.name_of(css("{item} .inked:not(.guess)")) == true_sign(tab, row, column)
+      expect tab.name_of(css("{item} .inked:not(.guess)")) == charted(tab, name)
     }
 
     expect not tab.overflows_horizontally(css("html, .theory, .notebook"))

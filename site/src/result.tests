@@ -1,6 +1,6 @@
 import test_tabs { css }
 import ./player {
-  assemble, dictate, finish, on_sand, open_colony, read_all, signs_on_sand, spelled,
+  assemble, charted, dictate, finish, on_sand, open_colony, read_all, signs_on_sand, spelled,
 }
 
 with test_tabs
@@ -34,8 +34,7 @@ test "the end gives the score and the rules, and lets the ants spell freely" {
 
   t = "bottom spoke, left spoke, lower right curve, upper right wall"
   ta = "right spoke, bottom spoke, upper right curve, left roof"
-  expect tab.name_of(css(".chart tbody tr:nth-child(2) td:nth-of-type(1) svg")) == t
-  expect tab.name_of(css(".chart tbody tr:nth-child(2) td:nth-of-type(2) svg")) == ta
+  expect charted(tab, "t") == t and charted(tab, "ta") == ta
   dictate(tab, "tata")
   expect tab.name_of(css("canvas")) == "Ants forming signs: {ta}; {t}"
 }
@@ -52,9 +51,8 @@ test "a weaver colony's quirks are all explained" {
     "Words run from right to left. A last “a” vanishes after a consonant.",
   ]
 
-  for row in 1..=7 {
-    with_a = tab.name_of(css(".chart tbody tr:nth-child({row}) td:nth-of-type(2) svg"))
-    expect with_a.contains("left accent") == (row <= 3)
+  for row, syllable in ["pa", "ta", "ka", "ma", "na", "sa", "a"] {
+    expect charted(tab, syllable).contains("left accent") == (row < 3)
   }
 }
 

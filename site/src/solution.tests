@@ -3,7 +3,7 @@
 // sign.
 import test_tabs { css }
 import ./colony { Colony, Species, reputation }
-import ./player { finish, open_colony }
+import ./player { charted, finish, open_colony }
 import ./signs { Sign }
 import ./sounds { Consonant, Syllable, parse }
 import ./strokes { Stroke }
@@ -165,14 +165,10 @@ test "the rules and the chart on the page agree with each other, and with the an
   for row in 0..=Consonant.all.size {
     consonant = Consonant.all.get(row)
     shape = script.sign(Syllable { consonant, vowel: none })
-    cells = ".chart tbody tr:nth-child({row + 1}) td"
-    if consonant is not none {
-      expect tab.name_of(css("{cells}:nth-of-type(1) svg")) == shape.description()
-    }
-
+    if consonant is some(it) { expect charted(tab, it.name) == shape.description() }
     for at, vowel in Vowel.all {
       rule = rules[at].strip_prefix("{vowel.name} ")?.strip_suffix(".") else panic("an odd rule")
-      shown = tab.name_of(css("{cells}:nth-of-type({at + 2}) svg"))
+      shown = charted(tab, "{consonant?.name else ""}{vowel.name}")
       expect shown == obey(rule, consonant, shape).description()
       expect shown == script.sign(Syllable { consonant, vowel }).description()
     }

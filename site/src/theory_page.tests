@@ -1,7 +1,7 @@
 import test_tabs { css, in_row, wait }
 import ./player {
-  charted_guesses, counts, dictate, finish, give, guessed, open_colony, pick_sign, set_effect,
-  sit_exam,
+  cell_of, charted, charted_guesses, counts, dictate, finish, give, guessed, open_colony, pick_sign,
+  set_effect, sit_exam,
 }
 
 with test_tabs
@@ -24,7 +24,7 @@ test "a shape is copied as the tracing lies, without its marks, and can be made 
   tab.reload()
   expect charted_guesses(tab) == "k n s"
   expect ["k", "n", "s"].map(it => guessed(tab, it)) == [k, n, n]
-  expect tab.name_of(css(".guesses tr:nth-child(3) td:nth-of-type(1) svg")) == k
+  expect charted(tab, "k", chart: ".guesses") == k
   expect tab.name_of(css(".shape:last-child .inked")) == n
   tab.press_in("Make n unknown", "enter")
   expect charted_guesses(tab) == "k s" and tab.is_focused("Make n unknown")
@@ -102,7 +102,7 @@ test "a guess is drawn with the same strokes as the ants' sign, marks and all" {
   give(tab, "na·tu·ki", 3, "k")
   set_effect(tab, "i", ["sets a peak above"])
   parts = [1, 2].filter_map(
-    at => tab.attribute(css(".guesses td:nth-of-type(3) path:nth-of-type({at})"), "d")
+    at => tab.attribute(css(".guesses {cell_of("ki")} path:nth-of-type({at})"), "d")
   )
   expect tab.attribute(css(".notebook .traceable:nth-child(3) path"), "d") == parts.join("")
 }

@@ -1,5 +1,5 @@
 import test_tabs { BrowserTab, css, in_row, wait }
-import ./player { assemble, open_colony, read_all, signs_on_sand }
+import ./player { assemble, open_colony, read_all, signs_in, signs_on_sand }
 
 with test_tabs
 
@@ -128,7 +128,7 @@ test "the word passes only if every stroke is right, and the signs are in order"
   assemble(tab, "Right sign", right)
   tab.click("Hand it in")
   expect tab.texts(css(".mark")) == ["✗", "✗", "✗", mark]
-  expect tab.name_of(css(".example .inked:first-child")) == left
+  expect signs_in(tab, ".example") == [left, right]
   expect drafted(tab) == "{nu}; {p}. From the left, they say nu, p(a)"
 }
 
@@ -200,8 +200,7 @@ test "however a draft is changed, and however the player leaves, it's as it was 
 
   // What's handed in is what was kept.
   tab.click("Hand it in")
-  expect tab.name_of(css(".example .inked:first-child")) == "ring above"
-  expect tab.name_of(css(".example .inked:last-child")) == "left spoke"
+  expect signs_in(tab, ".example") == ["ring above", "left spoke"]
 }
 
 test "on a phone that's held sideways, a finger can scroll on from the sand to the desk" {
