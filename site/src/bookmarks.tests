@@ -1,20 +1,22 @@
 import test_tabs { BrowserTab, css, open_blank_tab, wait }
 import ./player { answer, enter_hasty_theory, finish, open_colony, sit_exam }
+import ./ruler { is_in_window }
 
 with test_tabs
 
+const phone_height = 700
+
 // Whether all of it is on the screen, and clear of what sticks to the bottom.
-fn is_in_view(tab: BrowserTab, selector: Str) -> Bool {
+fn is_uncovered(tab: BrowserTab, selector: Str) -> Bool {
   box = tab.bounding_box(css(selector))
   covers = tab.bounding_boxes(css(".bookmarks, .tracing"))
-  box.y >= 0.0 and box.y + box.height <= 700.0 and covers.all(cover => not cover.overlaps(box))
+  is_in_window(box, phone_height) and covers.all(cover => not cover.overlaps(box))
 }
 
 // A test's own tap would scroll to the button, which a player mustn't have to.
 fn tap_bookmark(tab: BrowserTab, name: Str) {
   target = css(".bookmarks button", text: name)
-  box = tab.bounding_box(target)
-  expect box.y >= 0.0 and box.y + box.height <= 700.0
+  expect is_in_window(tab.bounding_box(target), phone_height)
   tab.tap(target)
   wait(1s)
 }
@@ -25,9 +27,9 @@ fn go_and_return(tab: BrowserTab, back: Str) {
     ("Notebook", "#notebook", ".dictated li:first-child"),
   ] {
     tap_bookmark(tab, name)
-    expect is_in_view(tab, sight) and tab.is_focused(css(id))
+    expect is_uncovered(tab, sight) and tab.is_focused(css(id))
     tap_bookmark(tab, back)
-    expect is_in_view(tab, "canvas") and is_in_view(tab, ".desk > header")
+    expect is_uncovered(tab, "canvas") and is_uncovered(tab, ".desk > header")
     expect tab.is_focused(css("#field"))
   }
 }
@@ -37,14 +39,14 @@ test "on a phone, one tap leads to the theory or the notebook, and one leads bac
   tab = open_blank_tab()
   tab.add_touch_screen()
   tab.set_frame_rate(10)
-  tab.resize(340, 700)
+  tab.resize(340, phone_height)
   tab.visit("/?colony=wood-7")
   enter_hasty_theory(tab)
   go_and_return(tab, "Ants")
   sit_exam(tab)
   tab.type("Your reading", "to")
   go_and_return(tab, "Question")
-  expect tab.value("Your reading") == "to" and is_in_view(tab, ".desk")
+  expect tab.value("Your reading") == "to" and is_uncovered(tab, ".desk")
   for _ in 0..3 {
     answer(tab, "a")
     tab.click("Next word")
@@ -53,7 +55,7 @@ test "on a phone, one tap leads to the theory or the notebook, and one leads bac
   tap_bookmark(tab, "Theory")
   tab.reload()
   go_and_return(tab, "Question")
-  expect is_in_view(tab, ".desk")
+  expect is_uncovered(tab, ".desk")
 }
 
 test "the bar is only for a window in which the papers are in one column" {

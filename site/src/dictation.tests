@@ -1,5 +1,6 @@
 import test_tabs { css, wait }
 import ./player { dictate, noted, open_colony, signs_on_sand }
+import ./ruler { Ruler }
 
 with test_tabs
 
@@ -28,7 +29,7 @@ test "with reduced motion the ants still form the word" {
   expect signs_on_sand(tab, 2) == [po, pi]
   tab.resize(340, 700, pixel_ratio: 2.0)
   dictate(tab, "pipoppi")
-  expect signs_on_sand(tab, 4, units_wide: 12.1) == [pi, po, p, pi]
+  expect signs_on_sand(tab, 4, framing: :four_signs) == [pi, po, p, pi]
 }
 
 test "a trail is worn only where the ants stand" {
@@ -37,11 +38,9 @@ test "a trail is worn only where the ants stand" {
   wait(6s)
 
   // Each of these is the middle of a slant that only the other sign has.
-  box = tab.bounding_box(css("canvas"))
-  for (x, y) in [(-0.9, -0.5), (0.9, 0.5)] {
-    (across, down) =
-      (box.width / 2.0 + x * box.height / 7.4, box.height / 2.0 + y * box.height / 7.4)
-    expect tab.color_at(css("canvas"), across, down).g > 200
+  ruler = Ruler(tab, :word)
+  for pixel in [ruler.pixel(-0.9, -0.5), ruler.pixel(0.9, 0.5)] {
+    expect tab.color_at(css("canvas"), pixel.x, pixel.y).g > 200
   }
 }
 
@@ -49,15 +48,15 @@ test "a word of four signs is formed in full, on a wide screen and on a phone" {
   set_time_limit(120s)
   tab = open_colony("wood-7")
   dictate(tab, "pipoppi")
-  expect signs_on_sand(tab, 4, units_wide: 12.1) == [pi, po, p, pi]
+  expect signs_on_sand(tab, 4, framing: :four_signs) == [pi, po, p, pi]
   tab.resize(340, 700, pixel_ratio: 2.0)
-  expect signs_on_sand(tab, 4, units_wide: 12.1) == [pi, po, p, pi]
+  expect signs_on_sand(tab, 4, framing: :four_signs) == [pi, po, p, pi]
 
   // The view closes in on a shorter word, and has to draw back again for a long one.
   dictate(tab, "popi")
   expect signs_on_sand(tab, 2) == [po, pi]
   dictate(tab, "popipipo")
-  expect signs_on_sand(tab, 4, units_wide: 12.1) == [po, pi, pi, p]
+  expect signs_on_sand(tab, 4, framing: :four_signs) == [po, pi, pi, p]
 }
 
 test "a word can be tapped out, and the keys show what's still unheard" {

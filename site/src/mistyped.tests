@@ -1,5 +1,6 @@
 import test_tabs { BrowserTab, css, open_blank_tab, wait }
 import ./player { dictate, open_colony }
+import ./ruler { is_in_window }
 
 with test_tabs
 
@@ -108,7 +109,7 @@ test "a long code is quoted in part and as plain text, and the notice is all in 
   expect not tab.overflows_horizontally(css("html"))
   for box in tab.bounding_boxes(css(".toast, .toast > *")) {
     expect 0.0 <= box.x and box.x + box.width <= F64(width)
-    expect 0.0 <= box.y and box.y + box.height <= F64(height)
+    expect is_in_window(box, height)
   }
 }
 

@@ -1,6 +1,7 @@
 // What the page tests share.
 import test_tabs { BrowserTab, css, in_row, open_blank_tab, wait }
 import ./colony { Colony }
+import ./ruler { Framing, Ruler, sign_middle }
 import ./signs { Sign }
 import ./sounds { parse }
 import ./strokes { Stroke }
@@ -49,23 +50,16 @@ pub fn charted(tab: BrowserTab, syllable: Str, chart: Str = ".chart") -> Text {
   tab.name_of(css("{chart} {cell_of(syllable)} svg"))
 }
 
-// Lets the ants settle, and reads their signs from the canvas's pixels. `units_high` is how much of
-// the sand is in view. On a narrow screen it's the width that sets the scale, so give `units_wide`.
-pub fn signs_on_sand(
-  tab: BrowserTab,
-  count: Int,
-  units_high: F64 = 7.4,
-  units_wide: F64? = none,
-) -> List<Text> {
+// Lets the ants settle, and reads their signs from the canvas's pixels.
+pub fn signs_on_sand(tab: BrowserTab, count: Int, framing: Framing = :word) -> List<Text> {
   wait(6s)
-  box = tab.bounding_box(css("canvas"))
-  zoom = units_wide.map(units => box.width / units) else (box.height / units_high)
+  ruler = Ruler(tab, framing)
   List.filled_by(count, slot => {
-    center = Vector(box.width / 2.0 + F64(2 * slot + 1 - count) * 1.4 * zoom, box.height / 2.0)
+    middle = sign_middle(slot, count)
 
     // A wall runs beside a curve, and a curve between a wall and a slant. These points part them.
     strokes = Stroke.all.filter(stroke => [0.5, 0.15, 0.85, 0.38, 0.62].all(fraction => {
-      footing(stroke, fraction).any(point => is_ant(tab, center + point * zoom))
+      footing(stroke, fraction).any(point => is_ant(tab, ruler.pixel(middle + point.x, point.y)))
     }))
 
     Sign(strokes).description()

@@ -1,13 +1,12 @@
 // Whether the controls can be seen when they're wanted, whatever the window's shape.
 import test_tabs { BrowserTab, css, wait }
 import ./player { answer, open_colony, sit_exam }
+import ./ruler { is_in_window }
 
 with test_tabs
 
-fn is_in_window(tab: BrowserTab, target: Str, height: Int) -> Bool {
-  box = tab.bounding_box(target)
-  box.y > -1.0 and box.y + box.height < F64(height + 1)
-}
+// The page scrolls by whole pixels, which can leave a part of one outside the window.
+const slack = 0.99
 
 // The wheel is turned over the page's margin, so that the test doesn't scroll to anything itself.
 fn scroll_down(tab: BrowserTab, pixels: F64) {
@@ -19,7 +18,7 @@ fn comes_into_view(tab: BrowserTab, target: Str, height: Int) -> Bool {
   scroll_down(tab, -10_000.0)
   for _ in 0..4 {
     scroll_down(tab, 100.0)
-    if is_in_window(tab, target, height) { return true }
+    if is_in_window(tab.bounding_box(target), height, slack: slack) { return true }
   }
 
   false
@@ -50,11 +49,13 @@ test "at 1093 by 500, a verdict's field and each of its keys are in view when Ta
   expect tab.is_focused("Next word")
   for name in ["Your word", "p", "t", "k", "m", "n", "s", "a", "i", "o", "u"] {
     tab.press("tab")
-    expect tab.name_of(css(":focus")) == name and is_in_window(tab, css(":focus"), 500)
+    expect tab.name_of(css(":focus")) == name
+      and is_in_window(tab.bounding_box(css(":focus")), 500, slack: slack)
   }
 
   tab.press("tab")
-  expect tab.is_focused("Rub out the last sound") and is_in_window(tab, css(":focus"), 500)
+  expect tab.is_focused("Rub out the last sound")
+    and is_in_window(tab.bounding_box(css(":focus")), 500, slack: slack)
 }
 
 test "in a taller window, the desk stays in sight beside the papers, and the sand too if it fits" {
@@ -65,7 +66,7 @@ test "in a taller window, the desk stays in sight beside the papers, and the san
   sit_exam(tab)
   answer(tab, "tosu")
   scroll_down(tab, 10_000.0)
-  expect not is_in_window(tab, css("#notebook"), height)
-  expect is_in_window(tab, css(".desk"), height)
-  expect is_in_window(tab, css("canvas"), height) == has_room
+  expect not is_in_window(tab.bounding_box(css("#notebook")), height, slack: slack)
+  expect is_in_window(tab.bounding_box(css(".desk")), height, slack: slack)
+  expect is_in_window(tab.bounding_box(css("canvas")), height, slack: slack) == has_room
 }

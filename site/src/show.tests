@@ -1,6 +1,7 @@
 import test_tabs { BrowserTab, css, wait }
 import ./colony { Colony }
 import ./player { answer, hand_in_spokes, open_colony, signs_on_sand, sit_exam }
+import ./ruler { Ruler, sign_middle }
 import ./sounds { parse }
 
 with test_tabs
@@ -19,7 +20,7 @@ fn outline_of(syllable: Str) -> Outline {
 // The outline of what's painted under the middle of each sign, from left to right.
 fn outlines_on_sand(tab: BrowserTab, count: Int) -> List<Outline?> {
   List.filled_by(count, slot => {
-    x = F64(2 * slot + 1 - count) * 1.4
+    x = sign_middle(slot, count)
 
     // The letters stand on a line at 2.85, and the short ones are a quarter of a unit high.
     if not (is_inked(tab, x - 0.4, 2.73) and is_inked(tab, x, 2.73)) { return none }
@@ -32,11 +33,10 @@ fn outlines_on_sand(tab: BrowserTab, count: Int) -> List<Outline?> {
 
 // Whether there's ink within 0.4 to the right of this point. Nothing else down there is blue.
 fn is_inked(tab: BrowserTab, x: F64, y: F64) -> Bool {
-  box = tab.bounding_box(css("canvas"))
-  zoom = box.height / 7.4
+  ruler = Ruler(tab, :word)
   for step in 0..20 {
-    across = box.width / 2.0 + (x + F64(step) * 0.02) * zoom
-    color = tab.color_at(css("canvas"), across, box.height / 2.0 + y * zoom)
+    pixel = ruler.pixel(x + F64(step) * 0.02, y)
+    color = tab.color_at(css("canvas"), pixel.x, pixel.y)
     if color.b > color.r { return true }
   }
 

@@ -3,6 +3,7 @@ import ./player {
   cell_of, charted, charted_guesses, counts, dictate, finish, give, guessed, open_colony, pick_sign,
   set_effect, sit_exam,
 }
+import ./ruler { is_in_window }
 
 with test_tabs
 
@@ -61,7 +62,7 @@ test "at 1280 by 800, the whole chart and the sand are in view together" {
   tab = open_colony("wood-7")
   [sand, chart] = tab.bounding_boxes(css("canvas, .guesses")) else panic("there's one of each")
   expect not sand.overlaps(chart) and not tab.overflows_horizontally(css("html"))
-  for box in [sand, chart] { expect box.y >= 0.0 and box.y + box.height <= 800.0 }
+  for box in [sand, chart] { expect is_in_window(box, 800) }
 }
 
 test "the counts are in view while any entry is changed, whatever the window's shape" {
@@ -82,7 +83,7 @@ test "the counts are in view while any entry is changed, whatever the window's s
   ] {
     tab.click(label)
     box = tab.bounding_box(css(".counts"))
-    expect box.y >= 0.0 and box.y + box.height <= F64(height)
+    expect is_in_window(box, height)
     expect not box.overlaps(tab.bounding_box(label))
     expect not box.overlaps(tab.bounding_box(css(".tracing")))
   }
@@ -94,7 +95,7 @@ test "the result leaves the chart in view, even with a sign on the tracing paper
   give(tab, "na·tu·ki", 3, "k")
   finish(tab, ["a", "a", "a"])
   wait(1s)
-  expect tab.bounding_box(css(".guesses")).y >= 0.0
+  expect is_in_window(tab.bounding_box(css(".guesses")), 800)
 }
 
 test "a guess is drawn with the same strokes as the ants' sign, marks and all" {

@@ -4,6 +4,7 @@ import ./player {
   answer, counts, dictate, fit_of, give, hand_in_spokes, miss_moves, noted, on_sand, open_colony,
   set_effect, signs_on_sand, sit_exam, spelled,
 }
+import ./ruler { is_in_window }
 import ./sounds { dotted, parse }
 
 with test_tabs
@@ -129,7 +130,7 @@ test "a repeat or a mistake costs nothing, and after the last word no more are o
     tab.type("Your word", text)
     tab.press("enter")
     box = tab.bounding_box(css("#complaint"))
-    expect tab.texts(css("#complaint")) == [complaint] and box.y + box.height <= 800.0
+    expect tab.texts(css("#complaint")) == [complaint] and is_in_window(box, 800)
   }
 
   expect on_sand(tab) == "na·tu·ki" and offer(tab) == ("1 word left to dictate", true)
@@ -194,7 +195,7 @@ test "a leftover word runs in the script's direction, and fits a phone" {
   answer(tab, "napo")
   expect offer(tab) == ("5 words left to dictate", true)
   dictate(tab, "ptkm")
-  expect signs_on_sand(tab, 4, units_wide: 12.1)
+  expect signs_on_sand(tab, 4, framing: :four_signs)
     == ["m", "k", "t", "p"].flat_map(sound => spelled("weaver-2", sound))
   expect offer(tab) == ("4 words left to dictate", true)
   expect not tab.overflows_horizontally(css("html, .desk, .notebook"))

@@ -1,5 +1,6 @@
 import test_tabs { BrowserTab, css, in_row, wait }
 import ./player { assemble, open_colony, read_all, signs_in, signs_on_sand }
+import ./ruler { Ruler }
 
 with test_tabs
 
@@ -14,16 +15,10 @@ fn at_last_question() -> BrowserTab {
   tab
 }
 
-// The pixel of the canvas at which a point of the sand is drawn.
-fn pixel(tab: BrowserTab, x: F64, y: F64) -> (F64, F64) {
-  box = tab.bounding_box(css("canvas"))
-  (box.width / 2.0 + x * box.height / 5.7, box.height / 2.0 + y * box.height / 5.7)
-}
-
 fn trace_along(tab: BrowserTab, points: [(F64, F64)]) {
-  for at, point in points {
-    (x, y) = pixel(tab, point.0, point.1)
-    tab.point_at(css("canvas"), x, y)
+  for at, (x, y) in points {
+    pixel = Ruler(tab, :draft).pixel(x, y)
+    tab.point_at(css("canvas"), pixel.x, pixel.y)
     if at == 0 { tab.pointer_down() }
   }
 
@@ -42,31 +37,32 @@ test "ants fill the strokes that are traced or tapped, and leave one that's tapp
   trace_along(tab, [(1.4, 1.62)])
   trace_along(tab, [(-2.45, -0.7)])
   tab.hover("Hand it in")
-  expect signs_on_sand(tab, 2, units_high: 5.7)
+  expect signs_on_sand(tab, 2, framing: :draft)
     == ["lower left slant, lower left wall", "ring beneath"]
   expect tab.is_enabled("Hand it in")
 }
 
 test "an interrupted touch draws nothing, and two fingers aren't joined by a line" {
   tab = at_last_question()
-  ((left, y), (right, _)) = (pixel(tab, -1.9, 0.0), pixel(tab, 1.9, 0.0))
-  tab.finger_down(css("canvas"), left, y)
-  tab.finger_down(css("canvas"), right, y, finger: 2)
-  tab.finger_move(css("canvas"), left - 20.0, y)
+  ruler = Ruler(tab, :draft)
+  (left, right) = (ruler.pixel(-1.9, 0.0), ruler.pixel(1.9, 0.0))
+  tab.finger_down(css("canvas"), left.x, left.y)
+  tab.finger_down(css("canvas"), right.x, right.y, finger: 2)
+  tab.finger_move(css("canvas"), left.x - 20.0, left.y)
   tab.cancel_touch()
-  tab.point_at(css("canvas"), left, y)
+  tab.point_at(css("canvas"), left.x, left.y)
   expect drafted(tab) == "no strokes; no strokes"
-  tab.finger_down(css("canvas"), left, y)
+  tab.finger_down(css("canvas"), left.x, left.y)
   tab.finger_up()
   expect drafted(tab) == "left spoke; no strokes"
 }
 
 fn put_finger(tab: BrowserTab, finger: Int, x: F64, y: F64, slides: Bool = false) {
-  (across, down) = pixel(tab, x, y)
+  pixel = Ruler(tab, :draft).pixel(x, y)
   if slides {
-    tab.finger_move(css("canvas"), across, down, finger: finger)
+    tab.finger_move(css("canvas"), pixel.x, pixel.y, finger: finger)
   } else {
-    tab.finger_down(css("canvas"), across, down, finger: finger)
+    tab.finger_down(css("canvas"), pixel.x, pixel.y, finger: finger)
   }
 }
 

@@ -30,13 +30,16 @@ export async function readAll(tab, reading) {
   }
 }
 
-// Where a point of the draft is in the window. The signs' middles are at -1.4 and 1.4.
+// How much of the sand a draft has in view, in units. The signs' middles are at -1.4 and 1.4.
+const draftSize = { width: 6, height: 5.7 }
+
+// Where a point of the draft is in the window.
 export async function onDraft(tab, x, y) {
   const middle = await tab.find("canvas")
-  const zoom = await tab.run(() => {
+  const zoom = await tab.run(({ width, height }) => {
     const canvas = document.querySelector("canvas")
-    return Math.min(canvas.clientWidth / 6, canvas.clientHeight / 5.7)
-  })
+    return Math.min(canvas.clientWidth / width, canvas.clientHeight / height)
+  }, draftSize)
 
   return { x: middle.x + x * zoom, y: middle.y + y * zoom }
 }
