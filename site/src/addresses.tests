@@ -3,10 +3,11 @@
 // one fails, undo the change to the generator, and don't record a new answer.
 import fnv
 import json
-import test_tabs { css, in_row, open_blank_tab }
+import test_tabs { css, in_row }
 import ./colony { Colony, Species }
+import ./examinee { dictating, exam_until }
 import ./journal { Journal }
-import ./player { dictate, fit_of, noted, open_colony }
+import ./player { dictate, fit_of, noted, open_colony, open_page }
 import ./script { Script }
 import ./sounds { Consonant, Syllable, Vowel, letters, parse }
 import ./visit { Move, Visit }
@@ -54,9 +55,8 @@ test "a colony of each species writes on the page as it always has" with test_ta
 }
 
 // The colony's name, and the paper that it sets after these words.
-fn name_and_paper(colony: Colony, dictated: [Str]) -> Text {
-  moves = dictated.map(word => Move.dictate(parse(word))) + [Move.sit_exam]
-  visit = Visit.replay(colony, moves)
+fn name_and_paper(colony: Colony, words: [Str]) -> Text {
+  visit = Visit.replay(colony, dictating(words) + [Move.sit_exam])
   "{letters(visit.dictated[0])}: {visit.paper.map(word => letters(word)).join(" ")}"
 }
 
@@ -86,8 +86,8 @@ fn fingerprint(species: Species) -> Text {
   var text = ""
   for at in 1..=100 {
     colony = Colony { species, number: if at <= 90 { at } else { at + 99_899 } }
-    dictated: List<Str> = if at % 2 == 0 { [] } else { ["papipo", "tuk", "aim", "masonuki"] }
-    text.add("{name_and_paper(colony, dictated)}\n{chart(colony.script())}")
+    words: List<Str> = if at % 2 == 0 { [] } else { ["papipo", "tuk", "aim", "masonuki"] }
+    text.add("{name_and_paper(colony, words)}\n{chart(colony.script())}")
   }
 
   fnv.hash_32(text).hex(8)
@@ -109,10 +109,7 @@ const saved_visit = `{"records":[{"colony":{"species":"wood","number":7},"moves"
   + `{"answer":{"writing":[{"bits":58836992},{"bits":10528}]}},"go_on"]}]}`
 
 test "a visit that was saved by the first version keeps its words and its marks" with test_tabs {
-  tab = open_blank_tab()
-  tab.set_frame_rate(10)
-  tab.store(:local, "journal", saved_visit)
-  tab.visit("/")
+  tab = open_page("/", journal: saved_visit)
   expect tab.address() == "/?colony=wood-7"
   expect tab.texts(css(".notebook .word"))
     == ["na·tu·ki", "mi", "to·su", "pu·mo·ka", "si·ma·no", "nu·pa"]
@@ -135,10 +132,7 @@ test "a saved theory is written back in the form that it had" {
 }
 
 test "a saved theory opens with its shapes, its split vowel and its word rules" with test_tabs {
-  tab = open_blank_tab()
-  tab.set_frame_rate(10)
-  tab.store(:local, "journal", saved_theory)
-  tab.visit("/?colony=weaver-2")
+  tab = open_page("/?colony=weaver-2", journal: saved_theory)
   expect ["ma·ni·ko", "p·m", "pu·mu"].map(word => fit_of(tab, word)) == ["open", "fits", "fits"]
   tab.click("Vowel u")
   expect tab.is_checked("Split u into two effects")
@@ -157,7 +151,7 @@ test "a saved theory opens with its shapes, its split vowel and its word rules" 
 // The paper after each of its last three words has been dictated at the first verdict. These
 // answers were recorded when leftover words could first be spent.
 fn second_paper(colony: Colony) -> Text {
-  var visit = Visit.replay(colony, [:sit_exam, :answer(:reading(parse("a")))])
+  var visit = Visit.replay(colony, exam_until(:marked(0), reading: parse("a")))
   for word in copy visit.paper[1..] { visit.play(:dictate(word)) }
 
   visit.paper.map(word => letters(word)).join(" ")

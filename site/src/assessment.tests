@@ -1,22 +1,11 @@
 import ./colony { Colony }
+import ./examinee { exam_until }
 import ./sounds { letters }
-import ./theorist { hasty_changes, theory_after, true_changes, wood }
+import ./theorist { hasty_changes, theory_after, true_changes }
 import ./theory { Change }
-import ./visit { Move }
+import ./wood_seven { wood }
 
-const reading = Move.answer(:reading([]))
-
-const whole_exam: List<Move> = [
-  :sit_exam,
-  reading,
-  :go_on,
-  reading,
-  :go_on,
-  reading,
-  :go_on,
-  :answer(:writing([])),
-  :go_on,
-]
+const whole_exam = exam_until(:finished)
 
 const all_right = Assessment {
   right: 34,

@@ -1,5 +1,5 @@
-import test_tabs { BrowserTab, css, open_blank_tab, wait }
-import ./player { answer, enter_hasty_theory, finish, open_colony, sit_exam }
+import test_tabs { BrowserTab, css, wait }
+import ./player { answer, enter_hasty_theory, finish, open_colony, open_page, sit_exam }
 import ./ruler { is_in_window }
 
 with test_tabs
@@ -36,11 +36,7 @@ fn go_and_return(tab: BrowserTab, back: Str) {
 
 test "on a phone, one tap leads to the theory or the notebook, and one leads back" {
   set_time_limit(180s)
-  tab = open_blank_tab()
-  tab.add_touch_screen()
-  tab.set_frame_rate(10)
-  tab.resize(340, phone_height)
-  tab.visit("/?colony=wood-7")
+  tab = open_page("/?colony=wood-7", window: (340, phone_height), has_touch_screen: true)
   enter_hasty_theory(tab)
   go_and_return(tab, "Ants")
   sit_exam(tab)

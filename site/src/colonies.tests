@@ -1,6 +1,7 @@
 import test_tabs { BrowserTab, css, open_tab }
 import ./player {
-  answer, assemble, dictate, finish, miss_moves, noted, open_colony, read_all, signs_in, sit_exam,
+  answer, assemble, dictate, dictated, finish, miss_moves, noted, open_colony, read_all, signs_in,
+  sit_exam,
 }
 
 with test_tabs
@@ -30,7 +31,7 @@ test "a second tab can't be used to dictate while a question waits" {
   (first, second) = (open_colony("wood-7"), open_colony("wood-7"))
   dictate(first, "pa")
   dictate(second, "mi")
-  expect first.texts(css(".dictated .word")) == ["na·tu·ki", "pa", "mi"]
+  expect dictated(first) == ["na·tu·ki", "pa", "mi"]
   sit_exam(first)
   expect second.is_visible("Answer") and not second.is_visible("Dictate")
 }
@@ -55,7 +56,7 @@ test "a tab that has fallen behind can dictate, but gets no word that the notebo
   tab = open_colony("wood-7")
   miss_moves(tab, () => dictate(tab, "pa"))
   dictate(tab, "pi")
-  expect tab.texts(css(".dictated .word")) == ["na·tu·ki", "pa", "pi"]
+  expect dictated(tab) == ["na·tu·ki", "pa", "pi"]
   miss_moves(tab, () => for word in ["po", "pu", "ta", "ti"] { dictate(tab, word) })
   dictate(tab, "tosu")
   expect tab.is_visible("The ants have had enough") and tab.texts(css("figcaption")) == ["ti"]
@@ -78,7 +79,7 @@ test "a pass leads to the next species, and the old visit is listed with its sco
   dictate(tab, "mmm")
   tab.click("Next colony: Leafcutters")
   expect tab.address().starts_with("/?colony=leafcutter-")
-  expect tab.texts(css("figcaption")) == tab.texts(css(".dictated .word"))
+  expect tab.texts(css("figcaption")) == dictated(tab)
   dictate(tab, "pa")
   tab.reload()
   tab.click("Other colonies")
@@ -124,7 +125,7 @@ test "a damaged journal is treated as an empty one" {
   tab.store(:local, "journal", "[not json")
   tab.reload()
   dictate(tab, "pa")
-  expect tab.texts(css(".dictated .word")) == ["na·tu·ki", "pa"]
+  expect dictated(tab) == ["na·tu·ki", "pa"]
 }
 
 test "the game can be played when nothing can be saved" {
@@ -133,7 +134,7 @@ test "the game can be played when nothing can be saved" {
   tab.set_storage_full(true)
   dictate(tab, "pa")
   dictate(tab, "mi")
-  expect tab.texts(css(".dictated .word")) == ["na·tu·ki", "pa", "mi"]
+  expect dictated(tab) == ["na·tu·ki", "pa", "mi"]
   read_all(tab, ["a", "a", "a"])
   tab.click("Strokes as buttons")
   assemble(tab, "Left sign", "top spoke, left roof")

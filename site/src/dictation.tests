@@ -1,12 +1,12 @@
 import test_tabs { css, wait }
-import ./player { dictate, noted, open_colony, signs_on_sand }
+import ./player { dictate, dictated, noted, open_colony, signs_on_sand }
 import ./ruler { Ruler }
+import ./wood_seven { p }
 
 with test_tabs
 
 // The colony wood-7 is called natuki. There i sets a peak above, o turns a shape halfway round, and
-// a and o vanish. The other signs here were worked out by hand from the first.
-const p = "upper right slant, upper left curve, lower left curve, right roof"
+// a and o vanish. These signs were worked out by hand from its p.
 const pi = "{p}, left accent, right accent"
 const po = "lower left slant, upper right curve, lower right curve, left floor"
 
@@ -66,7 +66,7 @@ test "a word can be tapped out, and the keys show what's still unheard" {
     tab.click(label)
   }
 
-  expect tab.texts(css(".dictated .word")) == ["na·tu·ki", "mo"]
+  expect dictated(tab) == ["na·tu·ki", "mo"]
   expect tab.texts(css(".unheard")) == ["p", "s"]
   expect tab.value("Your word") == ""
 }
@@ -115,7 +115,7 @@ test "the advice changes after the first word, which may have capitals, dots and
   expect tab.texts(css(".desk .advice"))
     == ["The ants have spelled their colony’s name. Try papipo, and watch what the vowels do."]
   dictate(tab, "PA.MI so")
-  expect tab.texts(css(".dictated .word")) == ["na·tu·ki", "pa·mi·so"]
+  expect dictated(tab) == ["na·tu·ki", "pa·mi·so"]
   expect tab.texts(css(".patience")) == ["5 words left"] and tab.count(css(".unheard")) == 0
   expect tab.texts(css(".desk .advice"))
     == ["Choose words that test a guess. A dot marks each sound that you’ve yet to try."]

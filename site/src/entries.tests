@@ -1,10 +1,8 @@
 import test_tabs { BrowserTab, css, in_row }
 import ./player { charted_guesses, give, guessed, open_colony, set_effect }
+import ./wood_seven { k }
 
 with test_tabs
-
-// The body of the last sign of natuki. Its turns were worked out by hand.
-const k = "top spoke, lower left slant, lower right curve, upper right wall, left floor"
 
 fn with_k() -> BrowserTab {
   tab = open_colony("wood-7")
@@ -12,6 +10,7 @@ fn with_k() -> BrowserTab {
   tab
 }
 
+// The turns were worked out by hand.
 test "each turn and each mark does to the chart what its name says" {
   set_time_limit(120s)
   tab = with_k()

@@ -1,10 +1,11 @@
 // How a theory is kept, and what it may tell the player.
 import json
-import test_tabs { BrowserTab, css, open_blank_tab }
+import test_tabs { BrowserTab, css }
+import ./examinee { dictating, exam_until }
 import ./journal { Record }
 import ./player {
   answer, charted_guesses, counts, dictate, give, guessed, hand_in_spokes, miss_moves, open_colony,
-  set_effect, set_word_rule, sit_exam,
+  open_page, set_effect, set_word_rule, sit_exam,
 }
 import ./sounds
 import ./theorist { theory_after, true_changes }
@@ -75,10 +76,7 @@ test "neither a true theory nor a false one says anything new when a question is
   (number, last_counts) = each((2, "4 fit, 0 clash, 0 open"), (3, "0 fit, 4 clash, 0 open"))
   kept = theory_after(true_changes(Colony { species: :weaver, number }))
   record = Record { colony: Colony { species: :weaver, number: 2 }, moves: [], theory: kept }
-  tab = open_blank_tab()
-  tab.set_frame_rate(10)
-  tab.store(:local, "journal", json.encode(Journal { records: [record] }))
-  tab.visit("/")
+  tab = open_page("/", journal: json.encode(Journal { records: [record] }))
   var before = told(tab)
   sit_exam(tab)
   for _ in 0..3 {
@@ -93,24 +91,27 @@ test "neither a true theory nor a false one says anything new when a question is
   expect tab.name_of(css("canvas")) == "Ants forming signs: no strokes; no strokes"
 }
 
+// Opens the visit that was played longest ago.
+fn open_on_a_phone(full: List<Record>) -> BrowserTab {
+  open_page(
+    "/?colony=wood-100",
+    journal: json.encode(Journal { records: full }),
+    window: (340, 700),
+  )
+}
+
 test "a full journal of full theories opens, and takes a change at a visit with every word" {
   set_time_limit(240s)
   kept = theory_after(true_changes(Colony { species: :weaver, number: 2 }))
   words = ["papipopu", "tatitotu", "kakikoku", "mamimomu", "naninonu", "sasisosu"]
-  reading = Move.answer(:reading(sounds.parse("mamomumi")))
-  played = words.map(word => Move.dictate(sounds.parse(word)))
-    + [Move.sit_exam, reading, :go_on, reading, :go_on, reading, :go_on]
+  played = dictating(words) + exam_until(:writing, reading: sounds.parse("mamomumi"))
   full = List.filled_by(100, at => Record {
     colony: Colony { species: :wood, number: at + 1 },
     moves: played,
     theory: kept,
   })
 
-  tab = open_blank_tab()
-  tab.set_frame_rate(10)
-  tab.resize(340, 700)
-  tab.store(:local, "journal", json.encode(Journal { records: full }))
-  tab.visit("/?colony=wood-100")
+  tab = open_on_a_phone(full)
   hand_in_spokes(tab)
   set_word_rule(tab, "left to right")
   expect counts(tab) == "0 fit, 11 clash, 0 open"
@@ -121,8 +122,7 @@ test "a full journal of full theories opens, and takes a change at a visit with 
 
 // Reaches the third verdict with one word left, having spent the rest on the word to be written.
 fn spoiling_moves(here: Colony) -> List<Move> {
-  reading = Move.answer(:reading(sounds.parse("mamomumi")))
-  var played: List<Move> = [:sit_exam, reading, :go_on, reading, :go_on, reading]
+  var played = exam_until(:marked(2), reading: sounds.parse("mamomumi"))
   for _ in 1..here.species.patience { played.push(:dictate(Visit.replay(here, played).paper[3])) }
 
   played
@@ -136,11 +136,7 @@ test "a full journal of replaced questions opens, and takes a last word of four 
     Record { colony: here, moves: spoiling_moves(here), theory: kept }
   })
 
-  tab = open_blank_tab()
-  tab.set_frame_rate(10)
-  tab.resize(340, 700)
-  tab.store(:local, "journal", json.encode(Journal { records: full }))
-  tab.visit("/?colony=wood-100")
+  tab = open_on_a_phone(full)
   dictate(tab, "mamomumi")
   expect tab.texts(css("figcaption, .patience")) == ["ma·mo·mu·mi", "0 words left to dictate"]
   expect counts(tab) == "0 fit, 10 clash, 0 open"

@@ -1,3 +1,4 @@
+import ./examinee { exam_until }
 import ./theorist { theory_after }
 
 fn wood(number: colony.Number) -> Colony { Colony { species: :wood, number } }
@@ -25,13 +26,10 @@ test "changing a theory counts as playing, even where nothing was dictated" {
 }
 
 test "a theory outlasts each move, leaves the draft alone, and is fixed by the result" {
-  reading = Move.answer(:reading([]))
   spoke = Sign([:top_spoke])
   var journal = Journal {}
   journal.revise(wood(7), :vanish(:a, true))
-  for move in [:sit_exam, reading, :go_on, reading, :go_on, reading, :go_on] {
-    journal.note(wood(7), move)
-  }
+  for move in exam_until(:writing) { journal.note(wood(7), move) }
 
   journal.redraft(wood(7), 1, spoke)
   journal.revise(wood(7), :vanish(:i, true))

@@ -1,5 +1,5 @@
-import test_tabs { BrowserTab, css, open_blank_tab, wait }
-import ./player { dictate, open_colony }
+import test_tabs { BrowserTab, css, wait }
+import ./player { dictate, open_colony, open_page }
 import ./ruler { is_in_window }
 
 with test_tabs
@@ -98,10 +98,7 @@ test "a long code is quoted in part and as plain text, and the notice is all in 
 
   // In the short window, the page scrolls down to the field that has the focus.
   (width, height) = each((340, 700), (860, 330))
-  tab = open_blank_tab()
-  tab.set_frame_rate(10)
-  tab.resize(width, height)
-  tab.visit("/?colony=<b>{"x".repeat(300)}")
+  tab = open_page("/?colony=<b>{"x".repeat(300)}", window: (width, height))
   wait(1s)
   [text] = notices(tab) else panic("there's one notice")
   expect text.starts_with("You’re with the garden ants of {tab.texts(css(".masthead .name"))[0]},")

@@ -3,10 +3,9 @@ import ./player {
   answer, assemble, charted_guesses, counts, dictate, enter_hasty_theory, fit_of, give, guessed,
   open_colony, set_effect, set_word_rule, sit_exam,
 }
+import ./wood_seven { k }
 
 with test_tabs
-
-const k = "top spoke, lower left slant, lower right curve, upper right wall, left floor"
 
 test "a word is open until a sign clashes, and the guess lies beneath that sign" {
   set_time_limit(120s)

@@ -7,17 +7,32 @@ import ./sounds { parse }
 import ./strokes { Stroke }
 import ./vector { Vector }
 
-pub fn open_colony(code: Str) -> BrowserTab {
+// Opens the page in a browser that has this saved journal, window and kind of screen from the
+// start.
+pub fn open_page(
+  address: Str,
+  journal: Str? = none,
+  window: (Int, Int)? = none,
+  has_touch_screen: Bool = false,
+) -> BrowserTab {
   tab = open_blank_tab()
   tab.set_frame_rate(10)
-  tab.visit("/?colony={code}")
+  if has_touch_screen { tab.add_touch_screen() }
+  if window is some((width, height)) { tab.resize(width, height) }
+  if journal is some(text) { tab.store(:local, "journal", text) }
+  tab.visit(address)
   tab
 }
+
+pub fn open_colony(code: Str) -> BrowserTab { open_page("/?colony={code}") }
 
 pub fn dictate(tab: BrowserTab, word: Str) {
   tab.type("Your word", word)
   tab.click("Dictate")
 }
+
+// The dictated words that the notebook lists, beginning with the colony's name.
+pub fn dictated(tab: BrowserTab) -> List<Text> { tab.texts(css(".dictated .word")) }
 
 // The strokes of each sign in a row, from left to right. `locate` finds a selector in that row.
 fn read_signs(tab: BrowserTab, locate: fn(Str) -> Text) -> List<Text> {

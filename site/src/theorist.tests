@@ -4,8 +4,7 @@ import ./grid { rows }
 import ./sounds { Vowel, parse }
 import ./theory { Change, Part, Theory }
 import ./vowels { Effect }
-
-pub const wood = Colony { species: :wood, number: 7 }
+import ./wood_seven { wood }
 
 pub fn theory_after(changes: [Change]) -> Theory {
   var theory = Theory {}
@@ -14,7 +13,8 @@ pub fn theory_after(changes: [Change]) -> Theory {
   theory
 }
 
-// The ticket's hasty theory of wood-7, which takes the signs of natuki as they lie.
+// A hasty theory of wood-7. It takes the signs of natuki as they lie, and so misses that a turns
+// them. `enter_hasty_theory` in player.tests enters the same one on the page.
 pub fn hasty_changes() -> List<Change> {
   signs = wood.script().spell(parse("natuki"))
   [

@@ -4,12 +4,12 @@ import ./player {
   set_effect, sit_exam,
 }
 import ./ruler { is_in_window }
+import ./wood_seven { k }
 
 with test_tabs
 
-// The bodies of the first and last signs of natuki, and the first turned a quarter clockwise.
+// The first sign of natuki, and the same turned a quarter clockwise.
 const na = "lower right curve, left roof, right roof, upper right wall"
-const k = "top spoke, lower left slant, lower right curve, upper right wall, left floor"
 const n = "lower left curve, upper right wall, lower right wall, right floor"
 
 test "a shape is copied as the tracing lies, without its marks, and can be made unknown" {

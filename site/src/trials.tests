@@ -1,8 +1,10 @@
 import ./colony { Colony }
+import ./examinee { dictating }
 import ./sounds { letters, parse }
-import ./theorist { hasty_changes, theory_after, true_changes, wood }
+import ./theorist { hasty_changes, theory_after, true_changes }
 import ./theory { Change }
 import ./visit { Move }
+import ./wood_seven { wood }
 
 // Each word with its fit, and the places of its clashing signs from the left.
 fn findings(changes: [Change], visit: Visit) -> List<Text> {
@@ -16,18 +18,14 @@ fn findings(changes: [Change], visit: Visit) -> List<Text> {
   })
 }
 
-fn dictated(colony: Colony, texts: [Str]) -> Visit {
-  Visit.replay(colony, texts.map(text => Move.dictate(parse(text))))
-}
-
 test "one sign that differs is a clash, however many are unknown" {
   expect findings([], Visit(wood)) == ["natuki open"]
-  expect findings(hasty_changes(), dictated(wood, ["nu", "pinuso", "kipo", "a"]))
+  expect findings(hasty_changes(), Visit.replay(wood, dictating(["nu", "pinuso", "kipo", "a"])))
     == ["natuki fits", "nu clashes 1", "pinuso clashes 2", "kipo open", "a open"]
 }
 
 test "it's the theory's own vanishing vowels and direction that spell a word" {
-  visit = dictated(wood, ["kuta", "tuki"])
+  visit = Visit.replay(wood, dictating(["kuta", "tuki"]))
   expect findings(true_changes(wood) + [Change.vanish(:a, false), :vanish(:i, true)], visit)
     == ["natuki clashes 3", "kuta clashes 2", "tuki clashes 2"]
   expect findings(true_changes(wood) + [Change.direction(:right_to_left)], visit)
@@ -36,7 +34,7 @@ test "it's the theory's own vanishing vowels and direction that spell a word" {
 
 test "a vowel that's thought to vanish needs no effect at the end of a word" {
   changes = true_changes(wood) + [Change.effect(:a, :both, :forget)]
-  expect findings(changes, dictated(wood, ["kuta", "kua"]))
+  expect findings(changes, Visit.replay(wood, dictating(["kuta", "kua"])))
     == ["natuki open", "kuta fits", "kua open"]
 }
 

@@ -1,8 +1,8 @@
 // What a player can do at a verdict.
 import test_tabs { BrowserTab, css }
 import ./player {
-  answer, counts, dictate, fit_of, give, hand_in_spokes, miss_moves, noted, on_sand, open_colony,
-  set_effect, signs_on_sand, sit_exam, spelled,
+  answer, counts, dictate, dictated, fit_of, give, hand_in_spokes, miss_moves, noted, on_sand,
+  open_colony, set_effect, signs_on_sand, sit_exam, spelled,
 }
 import ./ruler { is_in_window }
 import ./sounds { dotted, parse }
@@ -23,8 +23,6 @@ fn verdict(tab: BrowserTab) -> List<Text> { tab.texts(css(".desk h2, #verdict p"
 fn offer(tab: BrowserTab) -> (Text, Bool) {
   (tab.texts(css(".patience")).join(""), tab.is_visible("Your word") or tab.is_visible("Dictate"))
 }
-
-fn dictated(tab: BrowserTab) -> List<Text> { tab.texts(css(".dictated .word")) }
 
 test "any word in the notebook can be picked between questions, and the verdict keeps to its own" {
   set_time_limit(120s)

@@ -1,22 +1,21 @@
 import ./colony { Species }
+import ./examinee { dictating, exam_until }
 import ./sounds { letters, parse, syllables }
-
-const wood = Colony { species: :wood, number: 7 }
-
-fn dictated(texts: [Str]) -> List<Move> { texts.map(text => Move.dictate(parse(text))) }
+import ./wood_seven { wood }
 
 test "the ants spell six words besides their name, and a repeat costs nothing" {
-  var visit = Visit.replay(wood, dictated(["pa", "pi", "pa"]))
+  var visit = Visit.replay(wood, dictating(["pa", "pi", "pa"]))
   visit.play(:dictate(wood.name()))
   expect visit.words_left() == 4
-  for move in dictated(["ta", "ti", "ka", "ki", "ma"]) { visit.play(move) }
+  for move in dictating(["ta", "ti", "ka", "ki", "ma"]) { visit.play(move) }
 
   expect visit.words_left() == 0 and visit.dictated.last() == parse("ki")
 }
 
 test "the two harder species spell only five" {
   (species, patience) = each((Species.garden, 6), (:wood, 6), (:leafcutter, 5), (:weaver, 5))
-  visit = Visit.replay(Colony { species, number: 1 }, dictated(["p", "t", "k", "m", "n", "s", "a"]))
+  visit =
+    Visit.replay(Colony { species, number: 1 }, dictating(["p", "t", "k", "m", "n", "s", "a"]))
   expect visit.dictated.size == 1 + patience and visit.words_left() == 0
 }
 
@@ -75,11 +74,11 @@ test "the third word has a reading for each vanishing vowel, and all pass" (colo
 
 test "an exam can be set even when every syllable has been seen" {
   words = ["papipopu", "tatitotu", "kakikoku", "mamimomu", "naninonu", "sasisosu"]
-  expect Visit.replay(wood, dictated(words) + [Move.sit_exam]).paper.size == 4
+  expect Visit.replay(wood, dictating(words) + [Move.sit_exam]).paper.size == 4
 }
 
 test "the exam opens with syllables that haven't been seen" {
-  visit = Visit.replay(wood, dictated(["patikomu", "nasipotu"]) + [Move.sit_exam])
+  visit = Visit.replay(wood, dictating(["patikomu", "nasipotu"]) + [Move.sit_exam])
   seen = visit.dictated.flat_map(word => syllables(word))
   expect syllables(visit.paper[0]).all(syllable => not seen.has(syllable))
 }
@@ -95,7 +94,7 @@ fn at_verdict(readings: [Str]) -> Visit {
 // The words left and the paper, after these readings and then these dictated words.
 fn after_spending(readings: [Str], texts: [Str]) -> Text {
   var visit = at_verdict(readings)
-  for move in dictated(texts) { visit.play(move) }
+  for move in dictating(texts) { visit.play(move) }
 
   "{visit.words_left()}: {visit.paper.map(word => letters(word)).join(" ")}"
 }
@@ -111,20 +110,8 @@ test after_spending {
 }
 
 test "a word is taken before the exam and at the verdict on a reading, and at no other stage" {
-  reading = Move.answer(:reading(parse("a")))
   var visit = Visit(wood), stages = List<Stage>()
-  for at, move in [
-    Move.sit_exam,
-    reading,
-    :go_on,
-    reading,
-    :go_on,
-    reading,
-    :go_on,
-    :answer(:writing([])),
-    :go_on,
-    :go_on,
-  ] {
+  for at, move in exam_until(:finished, reading: parse("a")) + [Move.go_on] {
     left = visit.words_left()
     visit.play(:dictate([sounds.every_sound[at]]))
     if visit.words_left() < left { stages.push(visit.stage()) }

@@ -1,12 +1,12 @@
 import test_tabs { BrowserTab, css, in_row, wait }
 import ./player { assemble, open_colony, read_all, signs_in, signs_on_sand }
 import ./ruler { Ruler }
+import ./wood_seven { p }
 
 with test_tabs
 
 // wood-7 asks for nupa, whose a vanishes.
 const nu = "lower left curve, upper right wall, lower right wall, right floor, left hook, ring beneath, right hook"
-const p = "upper right slant, upper left curve, lower left curve, right roof"
 
 fn at_last_question() -> BrowserTab {
   tab = open_colony("wood-7")
