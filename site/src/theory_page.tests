@@ -1,9 +1,13 @@
-import test_tabs { css, in_row, wait }
+import json
+import test_tabs { BrowserTab, css, in_row, wait }
+import ./colony { Colony }
+import ./journal { Journal, Record }
 import ./player {
-  cell_of, charted, charted_guesses, counts, dictate, finish, give, guessed, open_colony, pick_sign,
-  set_effect, sit_exam,
+  answer, cell_of, charted, charted_guesses, counts, dictate, finish, give, guessed, open_colony,
+  open_page, pick_sign, set_effect, sit_exam,
 }
 import ./ruler { is_in_window }
+import ./theorist { theory_after, true_changes }
 import ./wood_seven { k }
 
 with test_tabs
@@ -56,6 +60,32 @@ test "picking a sign of an unread word doesn't light up its twin in the chart, o
   tab.click("New sheet")
   tab.click(css(".guesses button"))
   expect tab.count(css(".theory .traced")) == 1 and tab.count(css(".notebook .traced")) == 0
+}
+
+// All that the theory shows, in its panel and in the notebook.
+fn told(tab: BrowserTab) -> List<Text> {
+  panel = tab.screen().cut_text("Your theory").1 else panic("the panel has a heading")
+  [panel, "{tab.count(css(".guess"))} signs"] + tab.texts(css(".fit"))
+}
+
+test "neither a true theory nor a false one says anything new when a question is put" {
+  set_time_limit(240s)
+  (number, last_counts) = each((2, "4 fit, 0 clash, 0 open"), (3, "0 fit, 4 clash, 0 open"))
+  kept = theory_after(true_changes(Colony { species: :weaver, number }))
+  record = Record { colony: Colony { species: :weaver, number: 2 }, moves: [], theory: kept }
+  tab = open_page("/", journal: json.encode(Journal { records: [record] }))
+  var before = told(tab)
+  sit_exam(tab)
+  for _ in 0..3 {
+    expect told(tab) == before and tab.value("Your reading") == ""
+    answer(tab, "a")
+    expect told(tab) != before
+    before = told(tab)
+    tab.click("Next word")
+  }
+
+  expect told(tab) == before and counts(tab) == last_counts
+  expect tab.name_of(css("canvas")) == "Ants forming signs: no strokes; no strokes"
 }
 
 test "at 1280 by 800, the whole chart and the sand are in view together" {
