@@ -117,7 +117,7 @@ test "each question shows its own word, keeps it secret, and gets its own verdic
   expect tab.count(css(".examined li")) == 3 and tab.count(css(".rules, .chart")) == 0
 }
 
-test "a near miss isn't spelled out if it's the word that has to be written later" {
+test "a later exam word that's given as a wrong reading is neither spelled nor replaced" {
   set_time_limit(120s)
   tab = open_colony("wood-15")
   for word in ["patikomu", "nasipotu", "kamisonu", "tapinoku", "makitosu", "sanimopu"] {

@@ -1,6 +1,6 @@
 import test_tabs { BrowserTab, css, in_row, wait }
 import ./player { assemble, open_colony, read_all, signs_in, signs_on_sand }
-import ./ruler { Ruler }
+import ./ruler { Ruler, is_in_window }
 import ./wood_seven { p }
 
 with test_tabs
@@ -207,10 +207,16 @@ test "on a phone that's held sideways, a finger can scroll on from the sand to t
   wait(1s)
   sand = tab.bounding_box(css("canvas"))
   expect sand.y.abs() < 1.0 and tab.bounding_box(css(".desk")).y < 310.0
-  tab.finger_down(css(".desk"), 400.0, 10.0)
-  tab.finger_move(css(".desk"), 400.0, -120.0)
+
+  // To touch the desk itself, a test would first scroll it into view. So this touches the page, at
+  // the strip of the desk that already shows.
+  page_top = tab.bounding_box(css("body")).y
+  tab.finger_down(css("body"), 400.0, 300.0 - page_top)
+  expect tab.bounding_box(css("canvas")).y == sand.y
+  tab.finger_move(css("body"), 400.0, 100.0 - page_top)
   tab.finger_up()
   expect tab.bounding_box(css("canvas")).y < -100.0 and drafted(tab) == "no strokes; no strokes"
+  expect is_in_window(tab.bounding_box(css(".desk")), 330)
 }
 
 // A finger on a draft can't scroll the page.
