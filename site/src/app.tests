@@ -1,8 +1,46 @@
 import test_tabs { css }
-import ./player { dictate, finish, open_colony, signs_in }
+import ./player {
+  answer, dictate, finish, hand_in_spokes, noted, on_sand, open_colony, pick_sign, signs_in,
+  sit_exam,
+}
 import ./sounds { Vowel }
+import ./wood_seven { p }
 
 with test_tabs
+
+test "the visit in README.md plays as it's shown" {
+  set_time_limit(120s)
+  tab = open_colony("wood-7")
+  expect on_sand(tab) == "na·tu·ki" and tab.is_visible("6 words left")
+  dictate(tab, "papipo")
+  expect noted(tab, "pa·pi·po")[1..] == ["{p}, left accent, right accent", p]
+  expect tab.is_visible("5 words left")
+  pick_sign(tab, "pa·pi·po", 1)
+  pick_sign(tab, "pa·pi·po", 3)
+  expect tab.is_visible("They don’t match this way up.")
+  tab.click("Turn")
+  expect tab.is_visible("They match exactly.")
+  pick_sign(tab, "pa·pi·po", 2)
+  expect tab.is_visible("Only their marks differ.")
+
+  sit_exam(tab)
+  for (reading, verdict) in [
+    ("tosu", "These signs say “tosu”."),
+    ("pumok", "These signs say “pumok”, “pumoka” or “pumoko”."),
+    ("simano", "These signs say “siman”, “simana” or “simano”."),
+  ] {
+    answer(tab, reading)
+    expect tab.is_visible("Right. The queen nods.") and tab.has_text(css("#verdict"), verdict)
+    tab.click("Next word")
+  }
+
+  expect tab.is_visible("Now write “nuko”")
+  hand_in_spokes(tab)
+  expect tab.is_visible("Not quite.")
+  tab.click("See your result")
+  expect tab.is_visible("3 of 4. You pass, and may call yourself an ant of letters.")
+  expect tab.is_visible("How they write")
+}
 
 test "the guide opens and closes without losing a half-typed word" {
   tab = open_colony("garden-1")
